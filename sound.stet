@@ -1,0 +1,36 @@
+// Stereo frames, and how a volume scales them.
+
+// One instant of 16-bit stereo sound. Every position and length in this package counts frames.
+pub data Frame { left: i16, right: i16 }
+
+pub const silence = Frame { left: 0, right: 0 }
+
+// Frames per second.
+pub type SampleRate = Int where it >= 1
+
+// A percentage of the track's own amplitude. It can't amplify, so nothing ever clips.
+pub type Volume = Int where 0 <= it <= 100
+
+// A volume in fixed point. Shifting keeps up with a plain copy, and dividing each sample by 100
+// takes three times as long.
+const gain_bits = 15
+const unit_gain = 1 << gain_bits
+type Gain = i32 where 0 <= it <= unit_gain
+
+fn gain_of(volume: Volume) -> Gain { i32((volume * unit_gain + 50) / 100) }
+
+fn scale_sample(sample: i16, gain: Gain) -> i16 {
+  i16((i32(sample) * gain + unit_gain / 2) >> gain_bits)
+}
+
+pub fn Frame.at_volume(self, volume: Volume) -> Frame {
+  gain = gain_of(volume)
+  Frame { left: scale_sample(@left, gain), right: scale_sample(@right, gain) }
+}
+
+// All the music that's rendered passes through this loop.
+pub simd fn copy_at_volume(source: [Frame], volume: Volume, edit target: [Frame]) {
+  require source.size == target.size
+
+  for i, frame in source { target[i] = frame.at_volume(volume) }
+}

@@ -1,0 +1,67 @@
+// A piece of decoded music, and where its beats are.
+import ./sound { Frame, SampleRate }
+
+// A track never changes, and its copies share their sound, so queuing one twice costs no memory.
+pub type Track {
+  pub readonly sample_rate: SampleRate,
+  pub readonly frames: Frozen<List<Frame>>,
+  pub readonly beats: Frozen<List<Int>>,
+}
+
+// A number is an index into the list of beats.
+pub type BadTrack = empty | beat_outside_track(Int) | beat_out_of_order(Int) | impossible_tempo
+
+BadTrack is Shown {
+  fn text(self) -> Text {
+    match self {
+      :empty => "the track has no frames"
+      :beat_outside_track(index) => "beat {index} is outside the track"
+      :beat_out_of_order(index) => "beat {index} isn't later than the one before it"
+      :impossible_tempo => "the tempo has to be above 0, and at most one beat for each frame"
+    }
+  }
+}
+
+// Makes a track whose beats are at the given frames. If there are none, as in an announcement, a
+// skip may cut it anywhere.
+pub fn Track.new(sample_rate: SampleRate, take frames: List<Frame>, take beats: List<Int>) -> Track
+    fails BadTrack {
+  if frames.is_empty() { fail :empty }
+  for index, beat in beats {
+    if not 0 <= beat < frames.size { fail :beat_outside_track(index) }
+    if index > 0 and beat <= beats[index - 1] { fail :beat_out_of_order(index) }
+  }
+
+  Track { sample_rate, frames: Frozen.of(frames), beats: Frozen.of(beats) }
+}
+
+// Makes a track with a steady tempo. Each beat is on the frame that's nearest to its exact time.
+pub fn Track.with_tempo(
+  sample_rate: SampleRate,
+  take frames: List<Frame>,
+  beats_per_minute: F64,
+  first_beat: Int = 0,
+) -> Track fails BadTrack {
+  period = 60.0 * F64(sample_rate) / beats_per_minute
+  if not (period.is_finite() and period >= 1.0) { fail :impossible_tempo }
+
+  // Each beat is measured from the first, since adding up rounded periods would drift.
+  var beats: List<Int> = [first_beat]
+  loop {
+    position = (F64(first_beat) + F64(beats.size) * period).round()
+    beat = position.to_int(0, frames.size) else break
+    if beat == frames.size { break }
+    beats.push(beat)
+  }
+
+  Track.new(sample_rate, frames, beats)
+}
+
+// Returns the first place, at or after a position, where a skip may cut the track.
+pub fn Track.next_beat(self, position: Int) -> Int {
+  require position <= @frames.size
+
+  if position <= 0 { return 0 }
+  if @beats.is_empty() { return position }
+  @beats.get(@beats.partition_point(beat => beat < position)) else @frames.size
+}

@@ -7,11 +7,13 @@ import ./track { Track }
 type Slot { number: Int, track: Track, start: Int, end: Int }
 
 // The slots are in order of time.
-pub type Timeline { slots: List<Slot> = [], next_number: Int = 0 }
+pub type Timeline { slots: List<Slot>, next_number: Int }
 
 // The output from `start` until just before `end` comes from one track, beginning at its frame
 // `position`. Tracks are numbered from 0, in the order that they were queued.
 pub data Stretch { start: Int, end: Int, track_number: Int, position: Int }
+
+pub fn Timeline.new() -> Timeline { Timeline { slots: [], next_number: 0 } }
 
 // The time from which there is only silence.
 pub fn Timeline.end(self) -> Int { @slots.last()?.end else 0 }

@@ -2,7 +2,7 @@ import ./helpers { frames_of, ramp }
 
 // Two tracks back to back from 2 to 7, and a third from 9 to 11.
 fn three_tracks() -> Timeline {
-  var timeline = Timeline {}
+  var timeline = Timeline()
   expect timeline.append(ramp(10, 3), 2) == 2
   expect timeline.append(ramp(20, 2), 3) == 5
   expect timeline.append(ramp(30, 2), 9) == 9

@@ -1,0 +1,67 @@
+import ./helpers { frames_of, ramp, stale_frames, test_rate }
+
+// A full player, with a margin of 2 frames in a ring of 10.
+fn playing(tracks: [Track]) -> Player {
+  var player = Player(Settings { sample_rate: test_rate, depth: 10, margin: 2 })
+  for queued in tracks { player.enqueue(queued) }
+  player.fill()
+  player
+}
+
+// Plays frames that have to be in the buffer already.
+fn Player.hear(edit self, count: Size) -> List<Frame> {
+  var out = stale_frames(count)
+  expect @play(edit out) == 0
+  out
+}
+
+test "queued tracks play without a gap, and then there's silence" {
+  var player = playing([ramp(10, 3), ramp(20, 4)])
+  expect player.remaining() == 7
+  expect player.hear(9) == frames_of([10, 11, 12, 20, 21, 22, 23, 0, 0])
+  expect player.remaining() == 0
+}
+
+test "a fill adds only what has been played, and remembers where it came from" {
+  var player = playing([ramp(10, 6), ramp(20, 30)])
+  _ = player.hear(4)
+  expect player.fill() == 4 and player.fill() == 0
+  expect player.stretches() == [
+    Stretch { start: 4, end: 6, track_number: 0, position: 4 },
+    Stretch { start: 6, end: 14, track_number: 1, position: 0 },
+  ]
+}
+
+test "a stall that outlasts the buffer is reported, and the music keeps its place" {
+  var player = playing([ramp(10, 12), ramp(50, 9)]), out = stale_frames(13)
+  expect player.play(edit out) == 3
+  expect out == frames_of([10, 11, 12, 13, 14, 15, 16, 17, 18, 19, 0, 0, 0])
+  player.fill()
+  expect player.hear(2) == frames_of([51, 52])
+}
+
+test "a track that's queued into silence starts just after the margin" {
+  var player = playing([ramp(10, 1)])
+  expect player.enqueue(ramp(20, 3)) == Report { time: 2, delay_frames: 2, delay: 2ms, redone: 3 }
+  expect player.hear(6) == frames_of([10, 0, 20, 21, 22, 0])
+}
+
+test "a track that's queued beyond the buffer redoes nothing" {
+  var player = playing([ramp(10, 15)])
+  report = player.enqueue(ramp(50, 3))
+  expect report == Report { time: 15, delay_frames: 15, delay: 15ms, redone: 0 }
+}
+
+test "a track at another sample rate is refused" {
+  var player = playing([])
+  other = Track.new(44_100, frames_of([1]), [])
+  expect player.enqueue(other) fails WrongSampleRate { track: 44_100, player: 1000 }
+  expect player.remaining() == 0
+}
+
+test "a track is let go once it has been played" {
+  var player = playing([ramp(10, 3), ramp(20, 30)])
+  _ = player.hear(3)
+  player.fill()
+  expect player.timeline.frames_from(0) is none
+}

@@ -89,6 +89,15 @@ pub fn Player.enqueue(edit self, take next: Track) -> ignorable Report fails Wro
   @report(start, redo(edit @ring, @timeline, @volume, start, @timeline.end()))
 }
 
+// Changes the volume from the first frame that can still be changed.
+pub fn Player.set_volume(edit self, volume: Volume) -> ignorable Report {
+  time = @ring.first_changeable()
+  if volume == @volume { return @report(time, 0) }
+
+  @volume = volume
+  @report(time, redo(edit @ring, @timeline, @volume, time, @timeline.end()))
+}
+
 fn Player.report(self, time: Int, redone: Int) -> Report {
   delay_frames = time - @now()
   micros = delay_frames.mul_div(1_000_000, @sample_rate, :floor)

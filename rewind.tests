@@ -65,3 +65,33 @@ test "a track is let go once it has been played" {
   player.fill()
   expect player.timeline.frames_from(0) is none
 }
+
+test "a volume change is heard right after the margin" {
+  var player = playing([ramp(100, 30)])
+  _ = player.hear(1)
+  expect player.set_volume(0) == Report { time: 3, delay_frames: 2, delay: 2ms, redone: 7 }
+  expect player.buffered() == 9
+  expect player.hear(4) == frames_of([101, 102, 0, 0])
+}
+
+test "sound is remade from its source, so muting loses nothing" {
+  var player = playing([ramp(100, 30)])
+  player.set_volume(0)
+  _ = player.hear(1)
+  player.set_volume(100)
+  expect player.hear(4) == frames_of([101, 0, 103, 104])
+}
+
+test "a volume change doesn't redo silence, or sound that's at that volume already" {
+  var player = playing([ramp(100, 5)])
+  expect player.set_volume(100).redone == 0
+  expect player.set_volume(50).redone == 3
+}
+
+test "a command has less delay than the margin when less than that is buffered" {
+  var player = playing([ramp(100, 30)])
+  _ = player.hear(9)
+  expect player.set_volume(50) == Report { time: 10, delay_frames: 1, delay: 1ms, redone: 0 }
+  player.fill()
+  expect player.hear(2) == frames_of([109, 55])
+}

@@ -44,6 +44,13 @@ WrongSampleRate is Shown {
   }
 }
 
+// Every track has been skipped already, or ends before the sound can be changed.
+pub data NothingToSkip {}
+
+NothingToSkip is Shown {
+  fn text(self) -> Text { "there's no track left to skip" }
+}
+
 pub type Player {
   pub readonly sample_rate: SampleRate,
   pub readonly volume: Volume = 100,
@@ -96,6 +103,17 @@ pub fn Player.set_volume(edit self, volume: Volume) -> ignorable Report {
 
   @volume = volume
   @report(time, redo(edit @ring, @timeline, @volume, time, @timeline.end()))
+}
+
+// Moves to the next track on the first beat that can still be changed, or to silence if there's no
+// next track. Each call skips one more track, even if the last skip hasn't been heard yet.
+pub fn Player.skip(edit self) -> ignorable Report fails NothingToSkip {
+  old_end = @timeline.end()
+  time = @timeline.skip(@ring.first_changeable()) else fail NothingToSkip {}
+
+  // After its last beat, a track ends when it would have anyway.
+  if @timeline.end() == old_end { return @report(time, 0) }
+  @report(time, redo(edit @ring, @timeline, @volume, time, old_end))
 }
 
 fn Player.report(self, time: Int, redone: Int) -> Report {

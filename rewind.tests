@@ -95,3 +95,55 @@ test "a command has less delay than the margin when less than that is buffered" 
   player.fill()
   expect player.hear(2) == frames_of([109, 55])
 }
+
+test "a skip lands on a beat that's just outside the margin" {
+  var player = playing([ramp(10, 20, [0, 4, 8]), ramp(50, 20)])
+  _ = player.hear(2)
+  expect player.skip() == Report { time: 4, delay_frames: 2, delay: 2ms, redone: 6 }
+  expect player.hear(4) == frames_of([12, 13, 50, 51])
+}
+
+test "a skip passes over a beat that's just inside the margin" {
+  var player = playing([ramp(10, 20, [0, 4, 8]), ramp(50, 20)])
+  _ = player.hear(3)
+  expect player.skip() == Report { time: 8, delay_frames: 5, delay: 5ms, redone: 2 }
+  expect player.hear(7) == frames_of([13, 14, 15, 16, 17, 50, 51])
+}
+
+test "a skip waits for a beat that's beyond the buffer" {
+  var player = playing([ramp(10, 20, [0, 12]), ramp(50, 20)])
+  expect player.skip() == Report { time: 12, delay_frames: 12, delay: 12ms, redone: 0 }
+  _ = player.hear(10)
+  player.fill()
+  expect player.hear(4) == frames_of([20, 21, 50, 51])
+}
+
+test "a skip after the last beat lands on the end of the track" {
+  var player = playing([ramp(10, 4, [1]), ramp(50, 20)])
+  expect player.skip() == Report { time: 4, delay_frames: 4, delay: 4ms, redone: 0 }
+  expect player.hear(5) == frames_of([10, 11, 12, 13, 50])
+}
+
+test "two quick skips pass two tracks on the same beat" {
+  var player = playing([ramp(10, 20, [3]), ramp(50, 20, [2]), ramp(80, 20)])
+  expect player.skip().time == 3 and player.skip().time == 3
+  expect player.hear(5) == frames_of([10, 11, 12, 80, 81])
+}
+
+test "a volume change can overtake a skip without undoing it" {
+  var player = playing([ramp(100, 20, [3]), ramp(200, 20)])
+  expect player.skip().time == 3 and player.set_volume(50).time == 2
+  expect player.hear(4) == frames_of([100, 101, 51, 100])
+}
+
+test "skipping the last track leaves silence, and nothing more to skip" {
+  var player = playing([ramp(10, 6, [3])])
+  expect player.skip().redone == 3
+  expect player.skip() fails NothingToSkip {}
+  expect player.hear(7) == frames_of([10, 11, 12, 0, 0, 0, 0])
+}
+
+test "a track that ends inside the margin can't be skipped" {
+  var player = playing([ramp(10, 2, [1])])
+  expect player.skip() fails NothingToSkip {}
+}

@@ -3,8 +3,9 @@
 import ./sound { Frame }
 import ./track { Track }
 
-// A track plays from its first frame at `start`, until just before `end`.
-type Slot { number: Int, track: Track, start: Int, end: Int }
+// A track plays from its first frame at `start`, until just before `end`. A skip may bring the end
+// forward, as far as the start.
+type Slot { number: Int, track: Track, start: Int, end: Int, is_skipped: Bool = false }
 
 // The slots are in order of time.
 pub type Timeline { slots: List<Slot>, next_number: Int }
@@ -25,6 +26,25 @@ pub fn Timeline.append(edit self, take track: Track, earliest: Int) -> Int {
   @slots.push(Slot { number: @next_number, track, start, end })
   @next_number += 1
   start
+}
+
+// Ends the current track on its first beat from `earliest` on, brings the others forward, and
+// returns that beat's time. If a skip is already waiting for that beat, this one drops the track
+// that would have started there.
+pub fn Timeline.skip(edit self, earliest: Int) -> Int? {
+  index = try @slots.find_where(slot => slot.end > earliest and not slot.is_skipped)
+  edit skipped = @slots[index]
+  beat = skipped.start + skipped.track.next_beat(earliest - skipped.start)
+  removed = skipped.end - beat
+  skipped.end = beat
+  skipped.is_skipped = true
+
+  for edit later in @slots[index + 1..] {
+    later.start -= removed
+    later.end -= removed
+  }
+
+  beat
 }
 
 // Returns the frames from a time to the end of the track that's playing then, if there is one.

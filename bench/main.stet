@@ -1,0 +1,47 @@
+// Times an hour's class at 48 kHz with ten seconds buffered, and a command every second.
+import rewind { Frame, Player, Settings, Track }
+
+const rate = 48_000
+const block_size = rate / 100
+
+fn song(number: Int) -> Track {
+  frames = List.filled_by(240 * rate, i => Frame { left: i16.wrap(i), right: i16.wrap(number) })
+  Track.with_tempo(rate, frames, 128.0)
+}
+
+fn time_into<E>(edit times: List<Duration>, work: fn() fails E) fails E {
+  start = Clock.monotonic()
+  work()
+  times.push(Clock.monotonic() - start)
+}
+
+fn print_times(name: Str, take times: List<Duration>) {
+  times.sort()
+  Console.print("{name}: median {times[times.size / 2]}, worst {times[times.size - 1]}")
+}
+
+fn main() {
+  var player = Player(Settings { sample_rate: rate, depth: 10 * rate, margin: 2 * block_size })
+  for number in 0..21 { player.enqueue(song(number)) }
+
+  var block = [rewind.silence; block_size], missing = 0
+  var seconds = List<Duration>(), volumes = List<Duration>(), skips = List<Duration>()
+  for second in 1..=3600 {
+    time_into(edit seconds, () => {
+      for _ in 0..rate / block_size {
+        player.fill()
+        missing += player.play(edit block)
+      }
+    })
+
+    time_into(edit volumes, () => { player.set_volume(50 + second % 50) })
+    if second % 180 == 0 {
+      time_into(edit skips, () => { player.skip() })
+    }
+  }
+
+  print_times("fill and play one second", seconds)
+  print_times("set_volume", volumes)
+  print_times("skip", skips)
+  Console.print("{missing} frames missing, and the last was {block[block_size - 1]}")
+}

@@ -1,0 +1,70 @@
+// Plays an hour's class at its real size, with long stalls and commands in the middle of them, and
+// checks every frame against the times that the commands reported.
+import rewind { Frame, Player, Settings, Track }
+
+const rate = 48_000
+const margin = rate / 50
+const block_size = 441  // It doesn't divide the ring, so blocks wrap at many places.
+const song_length = 200 * rate + 1
+const beat_length = 22_500  // 128 beats a minute.
+const song_count = 3
+
+fn frame_of(song: Int, position: Int) -> Frame {
+  Frame { left: i16.wrap(position), right: i16(position / 1000 + song * 10_000) }
+}
+
+// Follows the music a frame at a time, knowing when each command takes effect.
+type Listener {
+  time: Int = 0,
+  song: Int = 0,
+  position: Int = 0,
+  volume: Int = 100,
+  next_volume: (Int, Int)? = none,
+  next_skip: Int? = none,
+}
+
+fn Listener.hear(edit self, frame: Frame) {
+  if @next_volume is some((time, volume)) and time == @time { @volume = volume }
+  if @next_skip == @time or @position == song_length {
+    if @position % beat_length != 0 and @position != song_length {
+      panic("off the beat at {@time}")
+    }
+
+    (@song, @position) = ((@song + 1) % song_count, 0)
+  }
+
+  if frame != frame_of(@song, @position).at_volume(@volume) { panic("wrong sound at {@time}") }
+  @position += 1
+  @time += 1
+}
+
+fn main() {
+  songs = List.filled_by(
+    song_count,
+    song => Track.with_tempo(rate, List.filled_by(song_length, i => frame_of(song, i)), 128.0),
+  )
+
+  var player = Player(Settings { sample_rate: rate, depth: 10 * rate, margin })
+  for number in 0..10_000 { player.enqueue(songs[number % song_count]) }
+
+  var listener = Listener {}, block = [rewind.silence; block_size]
+  for turn in 0..3600 * rate / block_size {
+    // The app is stalled for nine seconds in every eighteen.
+    if turn % 2000 < 1020 { player.fill() }
+
+    if turn % 30_011 == 7 {
+      report = player.skip()
+      if not margin <= report.delay_frames < margin + beat_length { panic("late skip: {report}") }
+      listener.next_skip = listener.time + report.delay_frames
+    }
+
+    if turn % 307 == 7 {
+      report = player.set_volume(turn % 101)
+      if report.delay != 20ms { panic("late volume: {report}") }
+      listener.next_volume = (listener.time + report.delay_frames, turn % 101)
+    }
+
+    if player.play(edit block) != 0 { panic("a dropout at {listener.time}") }
+    for frame in block { listener.hear(frame) }
+  }
+}

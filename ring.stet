@@ -14,9 +14,11 @@ pub type Ring {
   pub readonly played: Int = 0,
   pub readonly written: Int = 0,
 }
+  claim @head < @cells.size and 0 <= @played <= @written <= @played + @cells.size
 
 pub fn Ring.new(depth: Size, margin: Size) -> Ring {
   require depth >= 1
+  claim result.depth() == depth and result.margin == margin and result.written == 0
 
   Ring { cells: List.filled(depth, silence), margin }
 }
@@ -33,6 +35,10 @@ pub fn Ring.first_changeable(self) -> Int { @played + min(@margin, @buffered()) 
 // Writes music from a time on, over what's there or after it.
 pub fn Ring.write(edit self, start: Int, source: [Frame], volume: Volume) {
   require @first_changeable() <= start <= @written, source.size <= @limit() - start
+  claim @is_written_only_at(old self, start, start + source.size)
+  claim every time in start..start + source.size {
+    @frame_at(time) == source[time - start].at_volume(volume)
+  }
 
   (cell, straight) = @locate(start, source.size)
   copy_at_volume(source[..straight], volume, edit @cells[cell..cell + straight])
@@ -42,6 +48,8 @@ pub fn Ring.write(edit self, start: Int, source: [Frame], volume: Volume) {
 
 pub fn Ring.write_silence(edit self, start: Int, end: Int) {
   require @first_changeable() <= start <= @written, start <= end <= @limit()
+  claim @is_written_only_at(old self, start, end)
+  claim every time in start..end { @frame_at(time) == silence }
 
   (cell, straight) = @locate(start, end - start)
   @cells[cell..cell + straight].fill(silence)
@@ -52,6 +60,16 @@ pub fn Ring.write_silence(edit self, start: Int, end: Int) {
 // Plays the next out.size frames, and returns how many of them were missing. Those are silent, and
 // their time passes all the same.
 pub fn Ring.play(edit self, edit out: [Frame]) -> Int {
+  claim @played == old @played + out.size and @written == max(old @written, @played)
+  claim @depth() == (old self).depth() and @margin == old @margin
+  claim result == max(@played - old @written, 0)
+  claim every i in 0..out.size {
+    out[i]
+      == if old @played + i < old @written { (old self).frame_at(old @played + i) } else { silence }
+  }
+
+  claim every time in @played..@written { @frame_at(time) == (old self).frame_at(time) }
+
   ready = min(out.size, @buffered())
   (cell, straight) = @locate(@played, ready)
   out[..straight].copy_from(@cells[cell..cell + straight])
@@ -73,4 +91,23 @@ fn Ring.cell_of(self, time: Int) -> Int {
 fn Ring.locate(self, start: Int, count: Int) -> (Int, Int) {
   cell = @cell_of(start)
   (cell, min(count, @cells.size - cell))
+}
+
+pub spec fn Ring.depth(self) -> Int { @cells.size }
+
+// The buffered frame for a time from `played` until just before `written`.
+pub spec fn Ring.frame_at(self, time: Int) -> Frame {
+  cell = @head + (time - @played)
+  @cells.get(if cell < @cells.size { cell } else { cell - @cells.size }) else silence
+}
+
+// Whether the ring is as it was before, apart from a write between two times.
+pub spec fn Ring.is_written_only_at(self, before: Ring, start: Int, end: Int) -> Bool {
+  @depth() == before.depth()
+    and @margin == before.margin
+    and @played == before.played
+    and @written == max(before.written, end)
+    and every time in @played..before.written {
+      start <= time < end or @frame_at(time) == before.frame_at(time)
+    }
 }

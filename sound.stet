@@ -24,6 +24,10 @@ fn scale_sample(sample: i16, gain: Gain) -> i16 {
 }
 
 pub fn Frame.at_volume(self, volume: Volume) -> Frame {
+  claim is_scaled(result.left, @left, volume) and is_scaled(result.right, @right, volume)
+  claim if volume == 100 { result == self }
+  claim if volume == 0 or self == silence { result == silence }
+
   gain = gain_of(volume)
   Frame { left: scale_sample(@left, gain), right: scale_sample(@right, gain) }
 }
@@ -31,6 +35,12 @@ pub fn Frame.at_volume(self, volume: Volume) -> Frame {
 // All the music that's rendered passes through this loop.
 pub simd fn copy_at_volume(source: [Frame], volume: Volume, edit target: [Frame]) {
   require source.size == target.size
+  claim every i in 0..source.size { target[i] == source[i].at_volume(volume) }
 
   for i, frame in source { target[i] = frame.at_volume(volume) }
+}
+
+// Whether a sample is within one step of the exact product.
+pub spec fn is_scaled(scaled: Int, sample: Int, volume: Int) -> Bool {
+  -100 <= scaled * 100 - sample * volume <= 100
 }

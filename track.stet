@@ -7,6 +7,11 @@ pub type Track {
   pub readonly frames: Frozen<List<Frame>>,
   pub readonly beats: Frozen<List<Int>>,
 }
+  claim @frames.size >= 1
+  claim every beat in @beats.value { 0 <= beat < @frames.size }
+  claim every j in 0..@beats.size {
+    every i in 0..j { @beats[i] < @beats[j] }
+  }
 
 // A number is an index into the list of beats.
 pub type BadTrack = empty | beat_outside_track(Int) | beat_out_of_order(Int) | impossible_tempo
@@ -26,6 +31,10 @@ BadTrack is Shown {
 // skip may cut it anywhere.
 pub fn Track.new(sample_rate: SampleRate, take frames: List<Frame>, take beats: List<Int>) -> Track
     fails BadTrack {
+  claim if succeeds {
+    result.frames.value == old frames and result.beats.value == old beats
+  }
+
   if frames.is_empty() { fail :empty }
   for index, beat in beats {
     if not 0 <= beat < frames.size { fail :beat_outside_track(index) }
@@ -60,8 +69,16 @@ pub fn Track.with_tempo(
 // Returns the first place, at or after a position, where a skip may cut the track.
 pub fn Track.next_beat(self, position: Int) -> Int {
   require position <= @frames.size
+  claim position <= result and @is_beat(result)
+  claim every earlier in position..result { not @is_beat(earlier) }
 
   if position <= 0 { return 0 }
   if @beats.is_empty() { return position }
   @beats.get(@beats.partition_point(beat => beat < position)) else @frames.size
+}
+
+// Whether a skip may cut the track just before a frame. Its start and end count as beats.
+pub spec fn Track.is_beat(self, position: Int) -> Bool {
+  0 <= position <= @frames.size
+    and (position == 0 or position == @frames.size or @beats.size == 0 or @beats.has(position))
 }

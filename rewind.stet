@@ -7,7 +7,7 @@ pub module
 
 import ./ring { Ring }
 import ./sound
-import ./timeline { Timeline }
+import ./timeline { Cut, Timeline }
 import ./track
 
 pub type BadTrack = track.BadTrack
@@ -109,10 +109,10 @@ pub fn Player.set_volume(edit self, volume: Volume) -> ignorable Report {
 // next track. Each call skips one more track, even if the last skip hasn't been heard yet.
 pub fn Player.skip(edit self) -> ignorable Report fails NothingToSkip {
   old_end = @timeline.end()
-  time = @timeline.skip(@ring.first_changeable()) else fail NothingToSkip {}
+  Cut { time, removed } = @timeline.skip(@ring.first_changeable()) else fail NothingToSkip {}
 
   // After its last beat, a track ends when it would have anyway.
-  if @timeline.end() == old_end { return @report(time, 0) }
+  if removed == 0 { return @report(time, 0) }
   @report(time, redo(edit @ring, @timeline, @volume, time, old_end))
 }
 

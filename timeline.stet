@@ -1,18 +1,29 @@
 // Which part of which track belongs at each time. It records where the buffered sound came from
 // and plans what follows, so rendering can start again from any frame.
-import ./sound { Frame }
+import ./sound { Frame, silence }
 import ./track { Track }
 
 // A track plays from its first frame at `start`, until just before `end`. A skip may bring the end
 // forward, as far as the start.
 type Slot { number: Int, track: Track, start: Int, end: Int, is_skipped: Bool = false }
 
-// The slots are in order of time.
 pub type Timeline { slots: List<Slot>, next_number: Int }
+  claim every slot in @slots {
+    0 <= slot.start <= slot.end <= slot.start + slot.track.frames.size
+  }
+  claim every slot in @slots {
+    slot.is_skipped or slot.end == slot.start + slot.track.frames.size
+  }
+  claim every j in 0..@slots.size {
+    every i in 0..j { @slots[i].end <= @slots[j].start }
+  }
 
 // The output from `start` until just before `end` comes from one track, beginning at its frame
 // `position`. Tracks are numbered from 0, in the order that they were queued.
 pub data Stretch { start: Int, end: Int, track_number: Int, position: Int }
+
+// A skip took `removed` frames out of the music at a time.
+pub data Cut { time: Int, removed: Int }
 
 pub fn Timeline.new() -> Timeline { Timeline { slots: [], next_number: 0 } }
 
@@ -21,6 +32,11 @@ pub fn Timeline.end(self) -> Int { @slots.last()?.end else 0 }
 
 // Adds a track after the others, but not before `earliest`, and returns when it starts.
 pub fn Timeline.append(edit self, take track: Track, earliest: Int) -> Int {
+  claim result == max((old self).end(), earliest) and @end() == result + (old track).frames.size
+  claim every time in 0..result { @frame_at(time) == (old self).frame_at(time) }
+  claim every time in result..@end() { @frame_at(time) == (old track).frames[time - result] }
+  claim if (old self).is_ready(earliest) { @is_ready(earliest) }
+
   start = max(@end(), earliest)
   end = start + track.frames.size
   @slots.push(Slot { number: @next_number, track, start, end })
@@ -28,10 +44,31 @@ pub fn Timeline.append(edit self, take track: Track, earliest: Int) -> Int {
   start
 }
 
-// Ends the current track on its first beat from `earliest` on, brings the others forward, and
-// returns that beat's time. If a skip is already waiting for that beat, this one drops the track
-// that would have started there.
-pub fn Timeline.skip(edit self, earliest: Int) -> Int? {
+// Ends the current track on its first beat from `earliest` on, and brings the others forward. If a
+// skip is already waiting for that beat, this one drops the track that would have started there.
+pub fn Timeline.skip(edit self, earliest: Int) -> Cut? {
+  spec before = old self
+
+  claim (result is not none) == before.has_track_to_skip(earliest)
+  claim if result is none { identical(self, before) }
+  claim if result is some(cut) {
+    cut.time >= earliest
+      and before.is_rest_of_track(cut.time, cut.time + cut.removed)
+      and @end() == before.end() - cut.removed
+  }
+
+  claim if result is some(cut) and before.is_ready(earliest) {
+    before.is_first_beat(cut.time, earliest)
+  }
+
+  claim if result is some(cut) {
+    every t: Int {
+      @frame_at(t) == before.frame_at(if t < cut.time { t } else { t + cut.removed })
+    }
+  }
+
+  claim if before.is_ready(earliest) { @is_ready(earliest) }
+
   index = try @slots.find_where(slot => slot.end > earliest and not slot.is_skipped)
   edit skipped = @slots[index]
   beat = skipped.start + skipped.track.next_beat(earliest - skipped.start)
@@ -44,11 +81,16 @@ pub fn Timeline.skip(edit self, earliest: Int) -> Int? {
     later.end -= removed
   }
 
-  beat
+  Cut { time: beat, removed }
 }
 
 // Returns the frames from a time to the end of the track that's playing then, if there is one.
 pub fn Timeline.frames_from(self, time: Int) -> [Frame]? {
+  claim (result is not none) == @has_music_at(time)
+  claim if result is some(frames) {
+    frames.size > 0 and every t in time..time + frames.size { frames[t - time] == @frame_at(t) }
+  }
+
   slot = try @slots.get(@count_ended(time))
   if time < slot.start { return none }
   slot.track.frames[time - slot.start..slot.end - slot.start]
@@ -65,6 +107,57 @@ pub fn Timeline.stretches(self, from: Int, to: Int) -> List<Stretch> {
 }
 
 // Lets go of the tracks that have ended by a time.
-pub fn Timeline.forget_before(edit self, time: Int) { @slots.remove_range(0, @count_ended(time)) }
+pub fn Timeline.forget_before(edit self, time: Int) {
+  claim every t: Int { t < time or @frame_at(t) == (old self).frame_at(t) }
+  claim max(@end(), time) == max((old self).end(), time)
+  claim every t: Int {
+    if t >= time and (old self).is_ready(t) { @is_ready(t) }
+  }
+
+  @slots.remove_range(0, @count_ended(time))
+}
 
 fn Timeline.count_ended(self, time: Int) -> Int { @slots.partition_point(slot => slot.end <= time) }
+
+spec fn Slot.covers(self, time: Int) -> Bool { @start <= time < @end }
+
+pub spec fn Timeline.has_music_at(self, time: Int) -> Bool {
+  any slot in @slots { slot.covers(time) }
+}
+
+// The source frame that belongs at a time.
+pub spec fn Timeline.frame_at(self, time: Int) -> Frame {
+  index = @slots.find_where(slot => slot.covers(time)) else return silence
+  @slots[index].track.frames.get(time - @slots[index].start) else silence
+}
+
+// Whether a skip may land at a time. It may in silence, which is where the last track ends.
+pub spec fn Timeline.is_beat(self, time: Int) -> Bool {
+  every slot in @slots {
+    if slot.covers(time) { slot.track.is_beat(time - slot.start) }
+  }
+}
+
+pub spec fn Timeline.is_first_beat(self, time: Int, earliest: Int) -> Bool {
+  time >= earliest and @is_beat(time) and every t in earliest..time { not @is_beat(t) }
+}
+
+pub spec fn Timeline.has_track_to_skip(self, earliest: Int) -> Bool {
+  any slot in @slots { slot.end > earliest and not slot.is_skipped }
+}
+
+// Whether two times are a place in a track that hasn't been skipped, and that track's end.
+pub spec fn Timeline.is_rest_of_track(self, from: Int, to: Int) -> Bool {
+  any slot in @slots {
+    not slot.is_skipped and slot.start <= from <= to and to == slot.end
+  }
+}
+
+// From `earliest` on, the music has no gaps, and no skip that's waiting has a beat before its own.
+pub spec fn Timeline.is_ready(self, earliest: Int) -> Bool {
+  (every time in earliest..@end() { @has_music_at(time) }) and every slot in @slots {
+    every time in max(earliest, slot.start)..slot.end {
+      not (slot.is_skipped and slot.track.is_beat(time - slot.start))
+    }
+  }
+}

@@ -57,8 +57,26 @@ pub type Player {
   ring: Ring,
   timeline: Timeline = Timeline(),
 }
+  // Beyond the margin, the ring never holds sound that a command has made stale.
+  claim every time in @ring.first_changeable()..@ring.written {
+    @ring.frame_at(time) == @timeline.frame_at(time).at_volume(@volume)
+  }
+
+  claim @timeline.is_ready(@ring.first_changeable())
+
+  // No call rewrites the margin, moves it or throws away buffered sound.
+  claim every pub method {
+    @ring.margin == old @ring.margin
+      and @ring.written >= old @ring.written
+      and every time in @ring.played..min(old @ring.played + old @ring.margin, old @ring.written) {
+        @ring.frame_at(time) == (old @ring).frame_at(time)
+      }
+  }
 
 pub fn Player.new(settings: Settings) -> Player {
+  claim result.now() == 0 and result.buffered() == 0 and result.remaining() == 0
+  claim result.ring.depth() == settings.depth and result.ring.margin == settings.margin
+
   Player { sample_rate: settings.sample_rate, ring: Ring.new(settings.depth, settings.margin) }
 }
 
@@ -77,17 +95,47 @@ pub fn Player.stretches(self) -> List<Stretch> { @timeline.stretches(@now(), @ri
 // Renders until the ring is full, with silence after the last track, and returns how many frames
 // it added. It also lets go of the tracks that have been played.
 pub fn Player.fill(edit self) -> ignorable Int {
+  claim @now() == (old self).now() and @buffered() == (old @ring).depth()
+  claim result == @buffered() - (old self).buffered()
+  claim @keeps_the_plan_of(old self)
+
   @timeline.forget_before(@now())
   render(edit @ring, @timeline, @volume, @ring.written, @ring.limit())
 }
 
 // The speaker plays the next out.size frames into `out`. Returns how many were missing because a
 // stall outlasted the buffer. Those are silent, and the music goes on without them.
-pub fn Player.play(edit self, edit out: [Frame]) -> Int { @ring.play(edit out) }
+pub fn Player.play(edit self, edit out: [Frame]) -> Int {
+  spec before = old self
+
+  claim @now() == before.now() + out.size and result == max(out.size - before.buffered(), 0)
+  claim every i in 0..out.size {
+    out[i] == if i < before.buffered() { before.sound_at(before.now() + i) } else { silence }
+  }
+
+  claim @keeps_the_plan_of(before)
+
+  @ring.play(edit out)
+}
 
 // Adds a track to the end of the queue. The report says when it starts, unless a later skip brings
 // that forward.
 pub fn Player.enqueue(edit self, take next: Track) -> ignorable Report fails WrongSampleRate {
+  spec before = old self
+  spec frames = (old next).frames.value
+
+  claim fails == ((old next).sample_rate != @sample_rate)
+  claim if fails { identical(self, before) }
+  claim if succeeds {
+    result.time == max(before.now() + before.remaining(), before.first_changeable())
+      and @obeys(result, before)
+      and @volume == before.volume
+      and @now() + @remaining() == result.time + frames.size
+      and every time in result.time..result.time + frames.size {
+        @source_at(time) == frames[time - result.time]
+      }
+  }
+
   if next.sample_rate != @sample_rate {
     fail WrongSampleRate { track: next.sample_rate, player: @sample_rate }
   }
@@ -98,6 +146,9 @@ pub fn Player.enqueue(edit self, take next: Track) -> ignorable Report fails Wro
 
 // Changes the volume from the first frame that can still be changed.
 pub fn Player.set_volume(edit self, volume: Volume) -> ignorable Report {
+  claim result.time == (old self).first_changeable() and @obeys(result, old self)
+  claim @volume == volume and identical(@timeline, old @timeline)
+
   time = @ring.first_changeable()
   if volume == @volume { return @report(time, 0) }
 
@@ -108,6 +159,18 @@ pub fn Player.set_volume(edit self, volume: Volume) -> ignorable Report {
 // Moves to the next track on the first beat that can still be changed, or to silence if there's no
 // next track. Each call skips one more track, even if the last skip hasn't been heard yet.
 pub fn Player.skip(edit self) -> ignorable Report fails NothingToSkip {
+  spec before = old self
+
+  claim succeeds == before.timeline.has_track_to_skip(before.first_changeable())
+  claim if fails { identical(self, before) }
+  claim if succeeds {
+    before.timeline.is_first_beat(result.time, before.first_changeable())
+      and @obeys(result, before)
+      and @volume == before.volume
+  }
+
+  claim if succeeds { @lacks_rest_of_track(result.time, before) }
+
   old_end = @timeline.end()
   Cut { time, removed } = @timeline.skip(@ring.first_changeable()) else fail NothingToSkip {}
 
@@ -127,6 +190,17 @@ fn Player.report(self, time: Int, redone: Int) -> Report {
 // Renders again whatever is buffered between two times, and returns how many frames that was. It
 // works in place, so a stall right after a command finds the buffer as deep as it was.
 fn redo(edit output: Ring, plan: Timeline, volume: Volume, from: Int, to: Int) -> Int {
+  proved require from >= output.first_changeable() and plan.is_ready(output.first_changeable())
+  claim result == max(min(to, old output.written) - from, 0)
+    and output.written == old output.written
+  claim if result == 0 {
+    identical(output, old output)
+  } else {
+    output.is_written_only_at(old output, from, from + result)
+  }
+
+  claim every t in from..from + result { output.frame_at(t) == plan.frame_at(t).at_volume(volume) }
+
   end = min(to, output.written)
   if from >= end { return 0 }
   render(edit output, plan, volume, from, end)
@@ -134,8 +208,17 @@ fn redo(edit output: Ring, plan: Timeline, volume: Volume, from: Int, to: Int) -
 
 // Writes the sound between two times, and returns how many frames that was.
 fn render(edit output: Ring, plan: Timeline, volume: Volume, from: Int, to: Int) -> Int {
+  proved require from >= output.first_changeable() and plan.is_ready(output.first_changeable())
+  proved require from <= output.written and from <= to
+  claim result == to - from and output.is_written_only_at(old output, from, to)
+  claim every t in from..to { output.frame_at(t) == plan.frame_at(t).at_volume(volume) }
+
   var time = from
   while time < to {
+    invariant from <= time <= to and output.is_written_only_at(old output, from, time)
+    invariant every t in from..time { output.frame_at(t) == plan.frame_at(t).at_volume(volume) }
+    decreases to - time
+
     // No track is queued to start after a gap that can still be changed, so silence is the end.
     source = plan.frames_from(time) else break
     count = min(source.size, to - time)
@@ -145,4 +228,51 @@ fn render(edit output: Ring, plan: Timeline, volume: Volume, from: Int, to: Int)
 
   output.write_silence(time, to)
   to - from
+}
+
+// The claims above are written in terms of these definitions, which are never compiled.
+
+// What the speaker will play at a time, if there's no further command and no dropout.
+pub spec fn Player.sound_at(self, time: Int) -> Frame {
+  if time < @ring.written { @ring.frame_at(time) } else { @source_at(time).at_volume(@volume) }
+}
+
+// The frame of a track that belongs at a time, or silence.
+pub spec fn Player.source_at(self, time: Int) -> Frame { @timeline.frame_at(time) }
+
+pub spec fn Player.first_changeable(self) -> Int { min(@ring.played + @ring.margin, @ring.written) }
+
+// Whether all that's still to be played is as it was before.
+pub spec fn Player.keeps_the_plan_of(self, before: Player) -> Bool {
+  @volume == before.volume and every time: Int {
+    if time >= @ring.played {
+      @sound_at(time) == before.sound_at(time) and @source_at(time) == before.source_at(time)
+    }
+  }
+}
+
+// Whether a command took effect just when its report says. The sound before then is as it was, and
+// from then on it's what the new plan would have rendered in the first place. No frame of the
+// ring has changed but those that were reported as redone.
+pub spec fn Player.obeys(self, report: Report, before: Player) -> Bool {
+  @ring.played == before.ring.played
+    and report.time == @ring.played + report.delay_frames
+    and (every time in @ring.played..report.time {
+      @sound_at(time) == before.sound_at(time) and @source_at(time) == before.source_at(time)
+    })
+    and (every time in @ring.played..before.ring.written {
+      report.time <= time < report.time + report.redone
+        or @ring.frame_at(time) == before.ring.frame_at(time)
+    })
+    and every time: Int {
+      if time >= report.time { @sound_at(time) == @source_at(time).at_volume(@volume) }
+    }
+}
+
+// Whether the music from a time on is what it was before, without the rest of one track.
+pub spec fn Player.lacks_rest_of_track(self, from: Int, before: Player) -> Bool {
+  removed = before.timeline.end() - @timeline.end()
+  before.timeline.is_rest_of_track(from, from + removed) and every time: Int {
+    if time >= from { @source_at(time) == before.source_at(time + removed) }
+  }
 }

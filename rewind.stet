@@ -5,6 +5,9 @@
 
 pub module
 
+// A panic would silence the class.
+must only panic explicitly
+
 import ./ring { Ring }
 import ./sound
 import ./timeline { Cut, Timeline }
@@ -98,6 +101,7 @@ pub fn Player.fill(edit self) -> ignorable Int {
   claim @now() == (old self).now() and @buffered() == (old @ring).depth()
   claim result == @buffered() - (old self).buffered()
   claim @keeps_the_plan_of(old self)
+  claim never allocates
 
   @timeline.forget_before(@now())
   render(edit @ring, @timeline, @volume, @ring.written, @ring.limit())
@@ -114,6 +118,8 @@ pub fn Player.play(edit self, edit out: [Frame]) -> Int {
   }
 
   claim @keeps_the_plan_of(before)
+  claim never allocates
+  claim never frees
 
   @ring.play(edit out)
 }
@@ -148,6 +154,7 @@ pub fn Player.enqueue(edit self, take next: Track) -> ignorable Report fails Wro
 pub fn Player.set_volume(edit self, volume: Volume) -> ignorable Report {
   claim result.time == (old self).first_changeable() and @obeys(result, old self)
   claim @volume == volume and identical(@timeline, old @timeline)
+  claim never allocates
 
   time = @ring.first_changeable()
   if volume == @volume { return @report(time, 0) }
@@ -170,6 +177,7 @@ pub fn Player.skip(edit self) -> ignorable Report fails NothingToSkip {
   }
 
   claim if succeeds { @lacks_rest_of_track(result.time, before) }
+  claim never allocates
 
   old_end = @timeline.end()
   Cut { time, removed } = @timeline.skip(@ring.first_changeable()) else fail NothingToSkip {}
@@ -179,18 +187,20 @@ pub fn Player.skip(edit self) -> ignorable Report fails NothingToSkip {
   @report(time, redo(edit @ring, @timeline, @volume, time, old_end))
 }
 
-fn Player.report(self, time: Int, redone: Int) -> Report {
+fn Player.report(self, time: Size, redone: Int) -> Report {
   delay_frames = time - @now()
   micros = delay_frames.mul_div(1_000_000, @sample_rate, :floor)
-    else panic("a queue lasts less than 290,000 years")
+  delay = Duration.checked_from_micros(micros else panic("a delay's microseconds fit in an Int"))
+    else panic("a delay fits in a Duration")
 
-  Report { time, delay_frames, delay: micros * 1us, redone }
+  Report { time, delay_frames, delay, redone }
 }
 
 // Renders again whatever is buffered between two times, and returns how many frames that was. It
 // works in place, so a stall right after a command finds the buffer as deep as it was.
 fn redo(edit output: Ring, plan: Timeline, volume: Volume, from: Int, to: Int) -> Int {
-  proved require from >= output.first_changeable() and plan.is_ready(output.first_changeable())
+  require from >= output.first_changeable()
+  proved require plan.is_ready(output.first_changeable())
   claim result == max(min(to, old output.written) - from, 0)
     and output.written == old output.written
   claim if result == 0 {
@@ -208,8 +218,8 @@ fn redo(edit output: Ring, plan: Timeline, volume: Volume, from: Int, to: Int) -
 
 // Writes the sound between two times, and returns how many frames that was.
 fn render(edit output: Ring, plan: Timeline, volume: Volume, from: Int, to: Int) -> Int {
-  proved require from >= output.first_changeable() and plan.is_ready(output.first_changeable())
-  proved require from <= output.written and from <= to
+  require output.first_changeable() <= from <= output.written, from <= to <= output.limit()
+  proved require plan.is_ready(output.first_changeable())
   claim result == to - from and output.is_written_only_at(old output, from, to)
   claim every t in from..to { output.frame_at(t) == plan.frame_at(t).at_volume(volume) }
 

@@ -5,14 +5,14 @@
 //
 //     played       first_changeable             written       limit
 //       |-- margin --|------ may be redone ------|--- room ---|
-import ./sound { Frame, Volume, copy_at_volume, silence }
+import ./sound { Frame, Volume, copy_at_volume, silence, time_after }
 
 pub type Ring {
   cells: List<Frame>,
   head: Size = 0,  // The cell that the speaker plays next.
   pub readonly margin: Size,
-  pub readonly played: Int = 0,
-  pub readonly written: Int = 0,
+  pub readonly played: Size = 0,
+  pub readonly written: Size = 0,
 }
   claim @head < @cells.size and 0 <= @played <= @written <= @played + @cells.size
 
@@ -26,7 +26,7 @@ pub fn Ring.new(depth: Size, margin: Size) -> Ring {
 pub fn Ring.buffered(self) -> Int { @written - @played }
 
 // The time that the ring reaches when it's full.
-pub fn Ring.limit(self) -> Int { @played + @cells.size }
+pub fn Ring.limit(self) -> Size { time_after(@played, @cells.size) }
 
 // The margin protects only what has been written, since the rest would be written for the first
 // time.
@@ -77,18 +77,18 @@ pub fn Ring.play(edit self, edit out: [Frame]) -> Int {
   out[ready..].fill(silence)
 
   @head = @cell_of(@played + ready)
-  @played += out.size
+  @played = time_after(@played, out.size)
   @written = max(@written, @played)
   out.size - ready
 }
 
-fn Ring.cell_of(self, time: Int) -> Int {
+fn Ring.cell_of(self, time: Size) -> Int {
   cell = @head + (time - @played)
   if cell < @cells.size { cell } else { cell - @cells.size }
 }
 
 // Returns the first cell of a run of frames, and how many of them come before the ring wraps.
-fn Ring.locate(self, start: Int, count: Int) -> (Int, Int) {
+fn Ring.locate(self, start: Size, count: Int) -> (Int, Int) {
   cell = @cell_of(start)
   (cell, min(count, @cells.size - cell))
 }

@@ -8,6 +8,11 @@ pub const silence = Frame { left: 0, right: 0 }
 // Frames per second.
 pub type SampleRate = Int where it >= 1
 
+// Returns the time that's some frames after another.
+pub fn time_after(time: Size, frames: Size) -> Size {
+  Size.of(time + frames) else panic("fewer than 2^56 frames are played or queued")
+}
+
 // A percentage of the track's own amplitude. It can't amplify, so nothing ever clips.
 pub type Volume = Int where 0 <= it <= 100
 

@@ -1,11 +1,11 @@
 // Which part of which track belongs at each time. It records where the buffered sound came from
 // and plans what follows, so rendering can start again from any frame.
-import ./sound { Frame, silence }
+import ./sound { Frame, silence, time_after }
 import ./track { Track }
 
 // A track plays from its first frame at `start`, until just before `end`. A skip may bring the end
 // forward, as far as the start.
-type Slot { number: Int, track: Track, start: Int, end: Int, is_skipped: Bool = false }
+type Slot { number: Int, track: Track, start: Size, end: Size, is_skipped: Bool = false }
 
 pub type Timeline { slots: List<Slot>, next_number: Int }
   claim every slot in @slots {
@@ -28,17 +28,22 @@ pub data Cut { time: Int, removed: Int }
 pub fn Timeline.new() -> Timeline { Timeline { slots: [], next_number: 0 } }
 
 // The time from which there is only silence.
-pub fn Timeline.end(self) -> Int { @slots.last()?.end else 0 }
+pub fn Timeline.end(self) -> Int {
+  claim every slot in @slots { slot.end <= result }
+  claim result == 0 or any slot in @slots { slot.end == result }
+
+  @slots.last()?.end else 0
+}
 
 // Adds a track after the others, but not before `earliest`, and returns when it starts.
-pub fn Timeline.append(edit self, take track: Track, earliest: Int) -> Int {
+pub fn Timeline.append(edit self, take track: Track, earliest: Size) -> Size {
   claim result == max((old self).end(), earliest) and @end() == result + (old track).frames.size
   claim every time in 0..result { @frame_at(time) == (old self).frame_at(time) }
   claim every time in result..@end() { @frame_at(time) == (old track).frames[time - result] }
   claim if (old self).is_ready(earliest) { @is_ready(earliest) }
 
   start = max(@end(), earliest)
-  end = start + track.frames.size
+  end = time_after(start, track.frames.size)
   @slots.push(Slot { number: @next_number, track, start, end })
   @next_number += 1
   start
@@ -46,7 +51,7 @@ pub fn Timeline.append(edit self, take track: Track, earliest: Int) -> Int {
 
 // Ends the current track on its first beat from `earliest` on, and brings the others forward. If a
 // skip is already waiting for that beat, this one drops the track that would have started there.
-pub fn Timeline.skip(edit self, earliest: Int) -> Cut? {
+pub fn Timeline.skip(edit self, earliest: Size) -> Cut? {
   spec before = old self
 
   claim (result is not none) == before.has_track_to_skip(earliest)

@@ -56,8 +56,8 @@ pub fn Track.with_tempo(
 
   // Each beat is measured from the first, since adding up rounded periods would drift.
   var beats: List<Int> = [first_beat]
-  loop {
-    position = (F64(first_beat) + F64(beats.size) * period).round()
+  for count in 1..frames.size {
+    position = (F64(first_beat) + F64(count) * period).round()
     beat = position.to_int(0, frames.size) else break
     if beat == frames.size { break }
     beats.push(beat)

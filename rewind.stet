@@ -189,11 +189,12 @@ pub fn Player.skip(edit self) -> ignorable Report fails NothingToSkip {
 
 fn Player.report(self, time: Size, redone: Int) -> Report {
   delay_frames = time - @now()
-  micros = delay_frames.mul_div(1_000_000, @sample_rate, :floor)
-  delay = Duration.checked_from_micros(micros else panic("a delay's microseconds fit in an Int"))
-    else panic("a delay fits in a Duration")
-
+  delay = duration_of(delay_frames, @sample_rate) else panic("a delay is under 36,000 years")
   Report { time, delay_frames, delay, redone }
+}
+
+fn duration_of(frames: Int, sample_rate: SampleRate) -> Duration? {
+  Duration.checked_from_micros(try frames.mul_div(1_000_000, sample_rate, :floor))
 }
 
 // Renders again whatever is buffered between two times, and returns how many frames that was. It

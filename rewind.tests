@@ -147,3 +147,10 @@ test "a track that ends inside the margin can't be skipped" {
   var player = playing([ramp(10, 2, [1])])
   expect player.skip() fails NothingToSkip {}
 }
+
+test "a delay that isn't a whole number of microseconds is rounded down" {
+  var player = Player(Settings { sample_rate: 44_100, depth: 10, margin: 2 })
+  player.enqueue(Track(44_100, frames_of([1, 2, 3]), []))
+  player.fill()
+  expect player.set_volume(50).delay == 45us
+}

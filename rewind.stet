@@ -15,6 +15,7 @@ import ./track
 
 pub type BadTrack = track.BadTrack
 pub type Frame = sound.Frame
+pub type Origin = timeline.Origin
 pub type SampleRate = sound.SampleRate
 pub type Stretch = timeline.Stretch
 pub type Track = track.Track
@@ -78,6 +79,7 @@ pub type Player {
 
 pub fn Player.new(settings: Settings) -> Player {
   claim result.now() == 0 and result.buffered() == 0 and result.remaining() == 0
+  claim result.queued_count() == 0
   claim result.ring.depth() == settings.depth and result.ring.margin == settings.margin
 
   Player { sample_rate: settings.sample_rate, ring: Ring.new(settings.depth, settings.margin) }
@@ -142,6 +144,18 @@ pub fn Player.enqueue(edit self, take next: Track) -> ignorable Report fails Wro
       }
   }
 
+  // The track takes the next number, and brings its own beats.
+  claim if succeeds {
+    @queued_count() == before.queued_count() + 1
+      and every time in result.time..result.time + frames.size {
+        @origin_at(time) is some(origin)
+          and origin.number == before.queued_count()
+          and identical(origin.track, old next)
+          and origin.position == time - result.time
+          and @timeline.is_beat(time) == (old next).is_beat(time - result.time)
+      }
+  }
+
   if next.sample_rate != @sample_rate {
     fail WrongSampleRate { track: next.sample_rate, player: @sample_rate }
   }
@@ -177,6 +191,7 @@ pub fn Player.skip(edit self) -> ignorable Report fails NothingToSkip {
   }
 
   claim if succeeds { @lacks_rest_of_track(result.time, before) }
+  claim @queued_count() == before.queued_count()
   claim never allocates
 
   old_end = @timeline.end()
@@ -248,18 +263,28 @@ pub spec fn Player.sound_at(self, time: Int) -> Frame {
   if time < @ring.written { @ring.frame_at(time) } else { @source_at(time).at_volume(@volume) }
 }
 
+// How many tracks have ever been queued, which is the number that the next one gets.
+pub spec fn Player.queued_count(self) -> Int { @timeline.next_number }
+
+// The track and the position that belong at a time, which settle both its sound and its beat.
+pub spec fn Player.origin_at(self, time: Int) -> Origin? { @timeline.origin_at(time) }
+
 // The frame of a track that belongs at a time, or silence.
 pub spec fn Player.source_at(self, time: Int) -> Frame { @timeline.frame_at(time) }
 
 pub spec fn Player.first_changeable(self) -> Int { min(@ring.played + @ring.margin, @ring.written) }
 
+// Whether a time has the same sound as before, from the same place in the same track.
+pub spec fn Player.is_unchanged_at(self, time: Int, before: Player) -> Bool {
+  @sound_at(time) == before.sound_at(time) and identical(@origin_at(time), before.origin_at(time))
+}
+
 // Whether all that's still to be played is as it was before.
 pub spec fn Player.keeps_the_plan_of(self, before: Player) -> Bool {
-  @volume == before.volume and every time: Int {
-    if time >= @ring.played {
-      @sound_at(time) == before.sound_at(time) and @source_at(time) == before.source_at(time)
-    }
-  }
+  @volume == before.volume
+    and @queued_count() == before.queued_count()
+    and max(@timeline.end(), @ring.played) == max(before.timeline.end(), @ring.played)
+    and every time: Int { time < @ring.played or @is_unchanged_at(time, before) }
 }
 
 // Whether a command took effect just when its report says. The sound before then is as it was, and
@@ -268,9 +293,7 @@ pub spec fn Player.keeps_the_plan_of(self, before: Player) -> Bool {
 pub spec fn Player.obeys(self, report: Report, before: Player) -> Bool {
   @ring.played == before.ring.played
     and report.time == @ring.played + report.delay_frames
-    and (every time in @ring.played..report.time {
-      @sound_at(time) == before.sound_at(time) and @source_at(time) == before.source_at(time)
-    })
+    and (every time in @ring.played..report.time { @is_unchanged_at(time, before) })
     and (every time in @ring.played..before.ring.written {
       report.time <= time < report.time + report.redone
         or @ring.frame_at(time) == before.ring.frame_at(time)
@@ -284,6 +307,8 @@ pub spec fn Player.obeys(self, report: Report, before: Player) -> Bool {
 pub spec fn Player.lacks_rest_of_track(self, from: Int, before: Player) -> Bool {
   removed = before.timeline.end() - @timeline.end()
   before.timeline.is_rest_of_track(from, from + removed) and every time: Int {
-    if time >= from { @source_at(time) == before.source_at(time + removed) }
+    if time >= from {
+      identical(@origin_at(time), before.origin_at(time + removed))
+    }
   }
 }

@@ -130,6 +130,15 @@ test "two quick skips pass two tracks on the same beat" {
   expect player.hear(5) == frames_of([10, 11, 12, 80, 81])
 }
 
+test "a track keeps its own beats when a skip has moved it and a fill has dropped the one before" {
+  var player = playing([ramp(10, 20, [0, 3, 6, 9]), ramp(50, 20, [1, 5, 9]), ramp(80, 20)])
+  expect player.skip().time == 3
+  _ = player.hear(4)
+  player.fill()
+  expect player.skip().time == 3 + 5
+  expect player.hear(6) == frames_of([51, 52, 53, 54, 80, 81])
+}
+
 test "a volume change can overtake a skip without undoing it" {
   var player = playing([ramp(100, 20, [3]), ramp(200, 20)])
   expect player.skip().time == 3 and player.set_volume(50).time == 2

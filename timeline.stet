@@ -7,7 +7,7 @@ import ./track { Track }
 // forward, as far as the start.
 type Slot { number: Int, track: Track, start: Size, end: Size, is_skipped: Bool = false }
 
-pub type Timeline { slots: List<Slot>, next_number: Int }
+pub type Timeline { slots: List<Slot>, pub readonly next_number: Int }
   claim every slot in @slots {
     0 <= slot.start <= slot.end <= slot.start + slot.track.frames.size
   }
@@ -17,6 +17,7 @@ pub type Timeline { slots: List<Slot>, next_number: Int }
   claim every j in 0..@slots.size {
     every i in 0..j { @slots[i].end <= @slots[j].start }
   }
+  claim every i, slot in @slots { slot.number == @next_number - @slots.size + i }
 
 // The output from `start` until just before `end` comes from one track, beginning at its frame
 // `position`. Tracks are numbered from 0, in the order that they were queued.
@@ -38,8 +39,15 @@ pub fn Timeline.end(self) -> Int {
 // Adds a track after the others, but not before `earliest`, and returns when it starts.
 pub fn Timeline.append(edit self, take track: Track, earliest: Size) -> Size {
   claim result == max((old self).end(), earliest) and @end() == result + (old track).frames.size
-  claim every time in 0..result { @frame_at(time) == (old self).frame_at(time) }
-  claim every time in result..@end() { @frame_at(time) == (old track).frames[time - result] }
+  claim @next_number == old @next_number + 1
+  claim every time in 0..result { identical(@origin_at(time), (old self).origin_at(time)) }
+  claim every time in result..@end() {
+    identical(
+      @origin_at(time),
+      some(Origin { number: old @next_number, track: old track, position: time - result }),
+    )
+  }
+
   claim if (old self).is_ready(earliest) { @is_ready(earliest) }
 
   start = max(@end(), earliest)
@@ -56,6 +64,7 @@ pub fn Timeline.skip(edit self, earliest: Size) -> Cut? {
 
   claim (result is not none) == before.has_track_to_skip(earliest)
   claim if result is none { identical(self, before) }
+  claim @next_number == before.next_number
   claim if result is some(cut) {
     cut.time >= earliest
       and before.is_rest_of_track(cut.time, cut.time + cut.removed)
@@ -68,7 +77,7 @@ pub fn Timeline.skip(edit self, earliest: Size) -> Cut? {
 
   claim if result is some(cut) {
     every t: Int {
-      @frame_at(t) == before.frame_at(if t < cut.time { t } else { t + cut.removed })
+      identical(@origin_at(t), before.origin_at(if t < cut.time { t } else { t + cut.removed }))
     }
   }
 
@@ -113,8 +122,11 @@ pub fn Timeline.stretches(self, from: Int, to: Int) -> List<Stretch> {
 
 // Lets go of the tracks that have ended by a time.
 pub fn Timeline.forget_before(edit self, time: Int) {
-  claim every t: Int { t < time or @frame_at(t) == (old self).frame_at(t) }
-  claim max(@end(), time) == max((old self).end(), time)
+  claim every t: Int {
+    t < time or identical(@origin_at(t), (old self).origin_at(t))
+  }
+
+  claim max(@end(), time) == max((old self).end(), time) and @next_number == old @next_number
   claim every t: Int {
     if t >= time and (old self).is_ready(t) { @is_ready(t) }
   }
@@ -130,17 +142,27 @@ pub spec fn Timeline.has_music_at(self, time: Int) -> Bool {
   any slot in @slots { slot.covers(time) }
 }
 
+// A place in one of the queued tracks. It holds the whole track, so a claim about origins covers
+// both the sound and the beats.
+pub spec data Origin { number: Int, track: Track, position: Int }
+
+// Where the music at a time comes from, or none if there's silence.
+pub spec fn Timeline.origin_at(self, time: Int) -> Origin? {
+  index = try @slots.find_where(slot => slot.covers(time))
+  slot = @slots[index]
+  Origin { number: slot.number, track: slot.track, position: time - slot.start }
+}
+
 // The source frame that belongs at a time.
 pub spec fn Timeline.frame_at(self, time: Int) -> Frame {
-  index = @slots.find_where(slot => slot.covers(time)) else return silence
-  @slots[index].track.frames.get(time - @slots[index].start) else silence
+  origin = @origin_at(time) else return silence
+  origin.track.frames.get(origin.position) else silence
 }
 
 // Whether a skip may land at a time. It may in silence, which is where the last track ends.
 pub spec fn Timeline.is_beat(self, time: Int) -> Bool {
-  every slot in @slots {
-    if slot.covers(time) { slot.track.is_beat(time - slot.start) }
-  }
+  origin = @origin_at(time) else return true
+  origin.track.is_beat(origin.position)
 }
 
 pub spec fn Timeline.is_first_beat(self, time: Int, earliest: Int) -> Bool {

@@ -77,9 +77,14 @@ pub type Player {
       }
   }
 
+  // Only a skip puts the track to skip ahead of the one that's due, and no call takes a skip back.
+  claim every pub method except [skip] {
+    @track_to_skip() == max((old self).track_to_skip(), @track_due())
+  }
+
 pub fn Player.new(settings: Settings) -> Player {
   claim result.now() == 0 and result.buffered() == 0 and result.remaining() == 0
-  claim result.queued_count() == 0
+  claim result.queued_count() == 0 and result.track_to_skip() == 0
   claim result.ring.depth() == settings.depth and result.ring.margin == settings.margin
 
   Player { sample_rate: settings.sample_rate, ring: Ring.new(settings.depth, settings.margin) }
@@ -192,6 +197,14 @@ pub fn Player.skip(edit self) -> ignorable Report fails NothingToSkip {
 
   claim if succeeds { @lacks_rest_of_track(result.time, before) }
   claim @queued_count() == before.queued_count()
+
+  // It ends exactly one track, even where that removes no frames, and the next skip ends the next.
+  claim succeeds == (before.track_to_skip() < before.queued_count())
+  claim if succeeds {
+    @timeline.has_passed(before.track_to_skip(), result.time, before.timeline)
+      and @track_to_skip() == before.track_to_skip() + 1
+  }
+
   claim never allocates
 
   old_end = @timeline.end()
@@ -273,6 +286,13 @@ pub spec fn Player.origin_at(self, time: Int) -> Origin? { @timeline.origin_at(t
 pub spec fn Player.source_at(self, time: Int) -> Frame { @timeline.frame_at(time) }
 
 pub spec fn Player.first_changeable(self) -> Int { min(@ring.played + @ring.margin, @ring.written) }
+
+// The number of the track at the first frame that can be changed, or queued_count() if there's
+// none.
+pub spec fn Player.track_due(self) -> Int { @timeline.track_at(@first_changeable()) }
+
+// The number of the track that a skip would end, or queued_count() if there's none.
+pub spec fn Player.track_to_skip(self) -> Int { @timeline.track_to_skip(@first_changeable()) }
 
 // Whether a time has the same sound as before, from the same place in the same track.
 pub spec fn Player.is_unchanged_at(self, time: Int, before: Player) -> Bool {

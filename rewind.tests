@@ -124,6 +124,21 @@ test "a skip after the last beat lands on the end of the track" {
   expect player.hear(5) == frames_of([10, 11, 12, 13, 50])
 }
 
+test "where two tracks meet at the first frame that can be changed, a skip drops the second" {
+  var player = playing([ramp(10, 2, [1]), ramp(50, 20, [5]), ramp(80, 20)])
+  expect player.skip() == Report { time: 2, delay_frames: 2, delay: 2ms, redone: 8 }
+  expect player.hear(4) == frames_of([10, 11, 80, 81])
+}
+
+test "a skip that removes nothing still counts, so the next one drops the track after" {
+  var player = playing([ramp(10, 4, [1]), ramp(50, 20, [5]), ramp(80, 20)])
+  expect player.skip().redone == 0
+  _ = player.hear(1)
+  player.fill()
+  expect player.skip() == Report { time: 4, delay_frames: 3, delay: 3ms, redone: 7 }
+  expect player.hear(5) == frames_of([11, 12, 13, 80, 81])
+}
+
 test "two quick skips pass two tracks on the same beat" {
   var player = playing([ramp(10, 20, [3]), ramp(50, 20, [2]), ramp(80, 20)])
   expect player.skip().time == 3 and player.skip().time == 3

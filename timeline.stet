@@ -49,6 +49,7 @@ pub fn Timeline.append(edit self, take track: Track, earliest: Size) -> Size {
   }
 
   claim if (old self).is_ready(earliest) { @is_ready(earliest) }
+  claim @track_to_skip(earliest) == (old self).track_to_skip(earliest)
 
   start = max(@end(), earliest)
   end = time_after(start, track.frames.size)
@@ -81,6 +82,11 @@ pub fn Timeline.skip(edit self, earliest: Size) -> Cut? {
     }
   }
 
+  claim if result is some(cut) and before.is_ready(earliest) {
+    @has_passed(before.track_to_skip(earliest), cut.time, before)
+      and @track_to_skip(earliest) == before.track_to_skip(earliest) + 1
+  }
+
   claim if before.is_ready(earliest) { @is_ready(earliest) }
 
   index = try @slots.find_where(slot => slot.end > earliest and not slot.is_skipped)
@@ -93,6 +99,27 @@ pub fn Timeline.skip(edit self, earliest: Size) -> Cut? {
   for edit later in @slots[index + 1..] {
     later.start -= removed
     later.end -= removed
+  }
+
+  // The next track began where the skipped one used to end, so now it begins on the beat.
+  prove if before.is_ready(earliest) and index + 1 < @slots.size {
+    @slots[index + 1].start == beat and @slots[index + 1].covers(beat)
+  } by {
+    prove before.has_music_at(beat + removed)
+  }
+
+  // The music has only moved, so no gap has opened.
+  prove every t: Int {
+    identical(@origin_at(t), before.origin_at(if t < beat { t } else { t + removed }))
+  }
+
+  prove if before.is_ready(earliest) {
+    every t in earliest..@end() { @has_music_at(t) }
+  } by {
+    prove every t in earliest..@end() { @has_music_at(t) } by {
+      prove before.has_music_at(if t < beat { t } else { t + removed })
+      prove @origin_at(t) is not none
+    }
   }
 
   Cut { time: beat, removed }
@@ -130,6 +157,8 @@ pub fn Timeline.forget_before(edit self, time: Int) {
   claim every t: Int {
     if t >= time and (old self).is_ready(t) { @is_ready(t) }
   }
+
+  claim every t: Int { t < time or @track_to_skip(t) == (old self).track_to_skip(t) }
 
   @slots.remove_range(0, @count_ended(time))
 }
@@ -173,6 +202,25 @@ pub spec fn Timeline.has_track_to_skip(self, earliest: Int) -> Bool {
   any slot in @slots { slot.end > earliest and not slot.is_skipped }
 }
 
+// The number of the track that a skip would end. If there's none, it's the next one to be queued.
+pub spec fn Timeline.track_to_skip(self, earliest: Int) -> Int {
+  index =
+    @slots.find_where(slot => slot.end > earliest and not slot.is_skipped) else return @next_number
+
+  @slots[index].number
+}
+
+// The number of the track that's playing at a time. In silence, it's the next one to be queued.
+pub spec fn Timeline.track_at(self, time: Int) -> Int { @origin_at(time)?.number else @next_number }
+
+// Whether the music moves on from one track at a time. What has been taken out was all that
+// track's, and the one after it starts there from its first frame, unless it was the last.
+pub spec fn Timeline.has_passed(self, number: Int, time: Int, before: Timeline) -> Bool {
+  (every t in time..time + before.end() - @end() { before.track_at(t) == number })
+    and @track_at(time) == number + 1
+    and (@origin_at(time)?.position else 0) == 0
+}
+
 // Whether two times are a place in a track that hasn't been skipped, and that track's end.
 pub spec fn Timeline.is_rest_of_track(self, from: Int, to: Int) -> Bool {
   any slot in @slots {
@@ -180,11 +228,29 @@ pub spec fn Timeline.is_rest_of_track(self, from: Int, to: Int) -> Bool {
   }
 }
 
-// From `earliest` on, the music has no gaps, and no skip that's waiting has a beat before its own.
+// What holds from the first frame that can be changed. Further back there may be gaps.
 pub spec fn Timeline.is_ready(self, earliest: Int) -> Bool {
-  (every time in earliest..@end() { @has_music_at(time) }) and every slot in @slots {
+  @has_no_gaps(earliest) and @skips_are_prompt(earliest) and @skips_are_in_order(earliest)
+}
+
+spec fn Timeline.has_no_gaps(self, earliest: Int) -> Bool {
+  every time in earliest..@end() { @has_music_at(time) }
+}
+
+// No skip that's waiting has a beat before its own.
+spec fn Timeline.skips_are_prompt(self, earliest: Int) -> Bool {
+  every slot in @slots {
     every time in max(earliest, slot.start)..slot.end {
       not (slot.is_skipped and slot.track.is_beat(time - slot.start))
+    }
+  }
+}
+
+// The tracks that have been skipped come before those that still can be.
+spec fn Timeline.skips_are_in_order(self, earliest: Int) -> Bool {
+  every j in 0..@slots.size {
+    every i in 0..j {
+      if @slots[j].is_skipped { @slots[i].is_skipped or @slots[i].end <= earliest }
     }
   }
 }

@@ -106,7 +106,7 @@ pub fn Player.stretches(self) -> List<Stretch> { @timeline.stretches(@now(), @ri
 // it added. It also lets go of the tracks that have been played.
 pub fn Player.fill(edit self) -> ignorable Int {
   claim @now() == (old self).now() and @buffered() == (old @ring).depth()
-  claim result == @buffered() - (old self).buffered()
+  claim result == @buffered() - (old self).buffered() and result == @rendered_since(old self)
   claim @keeps_the_plan_of(old self)
   claim never allocates
 
@@ -124,7 +124,7 @@ pub fn Player.play(edit self, edit out: [Frame]) -> Int {
     out[i] == if i < before.buffered() { before.sound_at(before.now() + i) } else { silence }
   }
 
-  claim @keeps_the_plan_of(before)
+  claim @keeps_the_plan_of(before) and @rendered_since(before) == 0
   claim never allocates
   claim never frees
 
@@ -149,6 +149,8 @@ pub fn Player.enqueue(edit self, take next: Track) -> ignorable Report fails Wro
       }
   }
 
+  claim if succeeds { @redid_just_the_affected(result, before) }
+
   // The track takes the next number, and brings its own beats.
   claim if succeeds {
     @queued_count() == before.queued_count() + 1
@@ -172,6 +174,7 @@ pub fn Player.enqueue(edit self, take next: Track) -> ignorable Report fails Wro
 // Changes the volume from the first frame that can still be changed.
 pub fn Player.set_volume(edit self, volume: Volume) -> ignorable Report {
   claim result.time == (old self).first_changeable() and @obeys(result, old self)
+  claim @redid_just_the_affected(result, old self)
   claim @volume == volume and identical(@timeline, old @timeline)
   claim never allocates
 
@@ -196,6 +199,7 @@ pub fn Player.skip(edit self) -> ignorable Report fails NothingToSkip {
   }
 
   claim if succeeds { @lacks_rest_of_track(result.time, before) }
+  claim if succeeds { @redid_just_the_affected(result, before) }
   claim @queued_count() == before.queued_count()
 
   // It ends exactly one track, even where that removes no frames, and the next skip ends the next.
@@ -312,6 +316,7 @@ pub spec fn Player.keeps_the_plan_of(self, before: Player) -> Bool {
 // ring has changed but those that were reported as redone.
 pub spec fn Player.obeys(self, report: Report, before: Player) -> Bool {
   @ring.played == before.ring.played
+    and @ring.written == before.ring.written
     and report.time == @ring.played + report.delay_frames
     and (every time in @ring.played..report.time { @is_unchanged_at(time, before) })
     and (every time in @ring.played..before.ring.written {
@@ -320,6 +325,32 @@ pub spec fn Player.obeys(self, report: Report, before: Player) -> Bool {
     })
     and every time: Int {
       if time >= report.time { @sound_at(time) == @source_at(time).at_volume(@volume) }
+    }
+}
+
+// How many frames have been written to the ring, counting any that came out as they were.
+pub spec fn Player.rendered_since(self, before: Player) -> Int {
+  @ring.work.frames - before.ring.work.frames
+}
+
+// Whether a command that has taken effect by a time changed its source position, or the volume of
+// a track that's playing then.
+pub spec fn Player.is_affected_at(self, time: Int, before: Player) -> Bool {
+  match (@origin_at(time), before.origin_at(time)) {
+    (none, none) => false
+    (some(now), some(was)) =>
+      now.number != was.number or now.position != was.position or @volume != before.volume
+    else => true
+  }
+}
+
+// Whether the frames that a command reports as redone are exactly the buffered ones that it
+// affected, and it rendered no more than those.
+pub spec fn Player.redid_just_the_affected(self, report: Report, before: Player) -> Bool {
+  report.redone == @rendered_since(before)
+    and 0 <= report.redone <= max(before.ring.written - report.time, 0)
+    and every time in report.time..before.ring.written {
+      (time < report.time + report.redone) == @is_affected_at(time, before)
     }
 }
 

@@ -13,8 +13,13 @@ pub type Ring {
   pub readonly margin: Size,
   pub readonly played: Size = 0,
   pub readonly written: Size = 0,
+  pub readonly work: ProofOnly<Work> = proof_only(Work { frames: 0 }),
 }
   claim @head < @cells.size and 0 <= @played <= @written <= @played + @cells.size
+
+// Counts every frame that's ever written. Without it, no claim could tell a frame that was left
+// alone from one that was rendered again with the same result. It costs nothing at run time.
+pub spec data Work { frames: Int }
 
 pub fn Ring.new(depth: Size, margin: Size) -> Ring {
   require depth >= 1
@@ -44,6 +49,7 @@ pub fn Ring.write(edit self, start: Int, source: [Frame], volume: Volume) {
   copy_at_volume(source[..straight], volume, edit @cells[cell..cell + straight])
   copy_at_volume(source[straight..], volume, edit @cells[..source.size - straight])
   @written = max(@written, start + source.size)
+  @work = proof_only(Work { frames: @work.frames + source.size })
 }
 
 pub fn Ring.write_silence(edit self, start: Int, end: Int) {
@@ -55,13 +61,14 @@ pub fn Ring.write_silence(edit self, start: Int, end: Int) {
   @cells[cell..cell + straight].fill(silence)
   @cells[..end - start - straight].fill(silence)
   @written = max(@written, end)
+  @work = proof_only(Work { frames: @work.frames + end - start })
 }
 
 // Plays the next out.size frames, and returns how many of them were missing. Those are silent, and
 // their time passes all the same.
 pub fn Ring.play(edit self, edit out: [Frame]) -> Int {
   claim @played == old @played + out.size and @written == max(old @written, @played)
-  claim @depth() == (old self).depth() and @margin == old @margin
+  claim @depth() == (old self).depth() and @margin == old @margin and @work == old @work
   claim result == max(@played - old @written, 0)
   claim every i in 0..out.size {
     out[i]
@@ -101,12 +108,13 @@ pub spec fn Ring.frame_at(self, time: Int) -> Frame {
   @cells.get(if cell < @cells.size { cell } else { cell - @cells.size }) else silence
 }
 
-// Whether the ring is as it was before, apart from a write between two times.
+// Whether the ring is as it was before, apart from one write of each frame between two times.
 pub spec fn Ring.is_written_only_at(self, before: Ring, start: Int, end: Int) -> Bool {
   @depth() == before.depth()
     and @margin == before.margin
     and @played == before.played
     and @written == max(before.written, end)
+    and @work.frames == before.work.frames + end - start
     and every time in @played..before.written {
       start <= time < end or @frame_at(time) == before.frame_at(time)
     }

@@ -66,6 +66,13 @@ pub type Player {
     @ring.frame_at(time) == @timeline.frame_at(time).at_volume(@volume)
   }
 
+  // The margin may have an earlier volume, but it too comes from where the timeline says.
+  claim every time in @ring.played..@ring.written {
+    any volume: Volume {
+      @ring.frame_at(time) == @timeline.frame_at(time).at_volume(volume)
+    }
+  }
+
   claim @timeline.is_ready(@ring.first_changeable())
 
   // No call rewrites the margin, moves it or throws away buffered sound.
@@ -100,7 +107,11 @@ pub fn Player.buffered(self) -> Int { @ring.buffered() }
 pub fn Player.remaining(self) -> Int { max(@timeline.end() - @now(), 0) }
 
 // Says where the buffered music came from, in the order that it will play.
-pub fn Player.stretches(self) -> List<Stretch> { @timeline.stretches(@now(), @ring.written) }
+pub fn Player.stretches(self) -> List<Stretch> {
+  claim @timeline.is_listed_by(result, @ring.played, @ring.written)
+
+  @timeline.stretches(@now(), @ring.written)
+}
 
 // Renders until the ring is full, with silence after the last track, and returns how many frames
 // it added. It also lets go of the tracks that have been played.

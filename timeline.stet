@@ -139,6 +139,8 @@ pub fn Timeline.frames_from(self, time: Int) -> [Frame]? {
 
 // Lists the music between two times. Whatever it leaves out is silence.
 pub fn Timeline.stretches(self, from: Int, to: Int) -> List<Stretch> {
+  claim @is_listed_by(result, from, to)
+
   @slots.filter_map(slot => {
     start = max(slot.start, from)
     end = min(slot.end, to)
@@ -186,6 +188,32 @@ pub spec fn Timeline.origin_at(self, time: Int) -> Origin? {
 pub spec fn Timeline.frame_at(self, time: Int) -> Frame {
   origin = @origin_at(time) else return silence
   origin.track.frames.get(origin.position) else silence
+}
+
+// Whether a list has all the music between two times and nothing else, in order, with one stretch
+// for each track.
+pub spec fn Timeline.is_listed_by(self, stretches: [Stretch], from: Int, to: Int) -> Bool {
+  (every stretch in stretches {
+    from <= stretch.start < stretch.end <= to and @agrees_with(stretch)
+  })
+    and (every time in from..to {
+      @origin_at(time) is none or any stretch in stretches { stretch.start <= time < stretch.end }
+    })
+    and every j in 0..stretches.size {
+      every i in 0..j {
+        stretches[i].end <= stretches[j].start
+          and stretches[i].track_number < stretches[j].track_number
+      }
+    }
+}
+
+// Whether each frame of a stretch comes from the track and the position that it says.
+spec fn Timeline.agrees_with(self, stretch: Stretch) -> Bool {
+  every time in stretch.start..stretch.end {
+    @origin_at(time) is some(origin)
+      and origin.number == stretch.track_number
+      and origin.position == stretch.position + time - stretch.start
+  }
 }
 
 // Whether a skip may land at a time. It may in silence, which is where the last track ends.

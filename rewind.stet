@@ -84,6 +84,11 @@ pub type Player {
       }
   }
 
+  // The settings never change, so a delay is always worked out at the rate that the caller gave.
+  claim every pub method {
+    @sample_rate == old @sample_rate and @ring.depth() == (old @ring).depth()
+  }
+
   // Only a skip puts the track to skip ahead of the one that's due, and no call takes a skip back.
   claim every pub method except [skip] {
     @track_to_skip() == max((old self).track_to_skip(), @track_due())
@@ -92,6 +97,7 @@ pub type Player {
 pub fn Player.new(settings: Settings) -> Player {
   claim result.now() == 0 and result.buffered() == 0 and result.remaining() == 0
   claim result.queued_count() == 0 and result.track_to_skip() == 0
+  claim result.sample_rate == settings.sample_rate and result.volume == 100
   claim result.ring.depth() == settings.depth and result.ring.margin == settings.margin
 
   Player { sample_rate: settings.sample_rate, ring: Ring.new(settings.depth, settings.margin) }
@@ -237,6 +243,11 @@ fn Player.report(self, time: Size, redone: Int) -> Report {
 }
 
 fn duration_of(frames: Int, sample_rate: SampleRate) -> Duration? {
+  claim if result is some(length) { is_length_of(length, frames, sample_rate) }
+
+  // Only a length of more than 36,000 years is refused.
+  claim if 0 <= frames <= 36_000 * 365 * 24 * 3600 * sample_rate { result is not none }
+
   Duration.checked_from_micros(try frames.mul_div(1_000_000, sample_rate, :floor))
 }
 
@@ -329,6 +340,7 @@ pub spec fn Player.obeys(self, report: Report, before: Player) -> Bool {
   @ring.played == before.ring.played
     and @ring.written == before.ring.written
     and report.time == @ring.played + report.delay_frames
+    and is_length_of(report.delay, report.delay_frames, @sample_rate)
     and (every time in @ring.played..report.time { @is_unchanged_at(time, before) })
     and (every time in @ring.played..before.ring.written {
       report.time <= time < report.time + report.redone
@@ -337,6 +349,11 @@ pub spec fn Player.obeys(self, report: Report, before: Player) -> Bool {
     and every time: Int {
       if time >= report.time { @sound_at(time) == @source_at(time).at_volume(@volume) }
     }
+}
+
+// Whether a Duration is how long some frames take to play, rounded down to a microsecond.
+pub spec fn is_length_of(length: Duration, frames: Int, sample_rate: Int) -> Bool {
+  length.micros() * sample_rate <= frames * 1_000_000 < (length.micros() + 1) * sample_rate
 }
 
 // How many frames have been written to the ring, counting any that came out as they were.

@@ -178,3 +178,10 @@ test "a delay that isn't a whole number of microseconds is rounded down" {
   player.fill()
   expect player.set_volume(50).delay == 45us
 }
+
+test "a delay of minutes is as exact as a short one" {
+  var player = Player(Settings { sample_rate: 44_100, depth: 10, margin: 2 })
+  second_and_a_frame = Track(44_100, List.filled(44_101, silence), [])
+  for _ in 0..200 { player.enqueue(second_and_a_frame) }
+  expect player.enqueue(second_and_a_frame).delay == 200s + 4535us
+}

@@ -17,5 +17,9 @@ pub fn skip_twice(edit player: Player) -> (Report, Report) {
   }
 
   first = player.skip()
+
+  // The first skip brought the start of a track to its beat, and left no beat before it.
+  prove player.is_beat(first.time)
+  prove every time in player.first_changeable()..first.time { not player.is_beat(time) }
   (first, player.skip())
 }

@@ -107,10 +107,23 @@ pub fn Player.new(settings: Settings) -> Player {
 pub fn Player.now(self) -> Int { @ring.played }
 
 // How many frames the speaker can play before it needs another fill.
-pub fn Player.buffered(self) -> Int { @ring.buffered() }
+pub fn Player.buffered(self) -> Int {
+  claim result == @ring.written - @ring.played
+
+  @ring.buffered()
+}
 
 // How many frames the speaker can play before the queue runs out.
-pub fn Player.remaining(self) -> Int { max(@timeline.end() - @now(), 0) }
+pub fn Player.remaining(self) -> Int {
+  // The music lasts that long with no gap beyond the margin, and there's none afterward.
+  claim result >= 0 and every time: Int {
+    if time >= @first_changeable() { (@origin_at(time) is not none) == (time < @now() + result) }
+  }
+
+  claim every time: Int { time < @now() + result or @origin_at(time) is none }
+
+  max(@timeline.end() - @now(), 0)
+}
 
 // Says where the buffered music came from, in the order that it will play.
 pub fn Player.stretches(self) -> List<Stretch> {
@@ -124,7 +137,8 @@ pub fn Player.stretches(self) -> List<Stretch> {
 pub fn Player.fill(edit self) -> ignorable Int {
   claim @now() == (old self).now() and @buffered() == (old @ring).depth()
   claim result == @buffered() - (old self).buffered() and result == @rendered_since(old self)
-  claim @keeps_the_plan_of(old self)
+  claim @keeps_the_plan_of(old self) and @timeline.holds_nothing_ended_by(@now())
+  claim terminates
   claim never allocates
 
   @timeline.forget_before(@now())
@@ -142,6 +156,7 @@ pub fn Player.play(edit self, edit out: [Frame]) -> Int {
   }
 
   claim @keeps_the_plan_of(before) and @rendered_since(before) == 0
+  claim terminates
   claim never allocates
   claim never frees
 
@@ -176,9 +191,11 @@ pub fn Player.enqueue(edit self, take next: Track) -> ignorable Report fails Wro
           and origin.number == before.queued_count()
           and identical(origin.track, old next)
           and origin.position == time - result.time
-          and @timeline.is_beat(time) == (old next).is_beat(time - result.time)
+          and @is_beat(time) == (old next).is_beat(time - result.time)
       }
   }
+
+  claim terminates
 
   if next.sample_rate != @sample_rate {
     fail WrongSampleRate { track: next.sample_rate, player: @sample_rate }
@@ -193,6 +210,7 @@ pub fn Player.set_volume(edit self, volume: Volume) -> ignorable Report {
   claim result.time == (old self).first_changeable() and @obeys(result, old self)
   claim @redid_just_the_affected(result, old self)
   claim @volume == volume and identical(@timeline, old @timeline)
+  claim terminates
   claim never allocates
 
   time = @ring.first_changeable()
@@ -226,6 +244,7 @@ pub fn Player.skip(edit self) -> ignorable Report fails NothingToSkip {
       and @track_to_skip() == before.track_to_skip() + 1
   }
 
+  claim terminates
   claim never allocates
 
   old_end = @timeline.end()
@@ -307,6 +326,8 @@ pub spec fn Player.queued_count(self) -> Int { @timeline.next_number }
 
 // The track and the position that belong at a time, which settle both its sound and its beat.
 pub spec fn Player.origin_at(self, time: Int) -> Origin? { @timeline.origin_at(time) }
+
+pub spec fn Player.is_beat(self, time: Int) -> Bool { @timeline.is_beat(time) }
 
 // The frame of a track that belongs at a time, or silence.
 pub spec fn Player.source_at(self, time: Int) -> Frame { @timeline.frame_at(time) }

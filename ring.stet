@@ -35,7 +35,11 @@ pub fn Ring.limit(self) -> Size { time_after(@played, @cells.size) }
 
 // The margin protects only what has been written, since the rest would be written for the first
 // time.
-pub fn Ring.first_changeable(self) -> Int { @played + min(@margin, @buffered()) }
+pub fn Ring.first_changeable(self) -> Int {
+  claim result == min(@played + @margin, @written)
+
+  @played + min(@margin, @buffered())
+}
 
 // Writes music from a time on, over what's there or after it.
 pub fn Ring.write(edit self, start: Int, source: [Frame], volume: Volume) {

@@ -155,6 +155,7 @@ pub fn Timeline.forget_before(edit self, time: Int) {
     t < time or identical(@origin_at(t), (old self).origin_at(t))
   }
 
+  claim @holds_nothing_ended_by(time)
   claim max(@end(), time) == max((old self).end(), time) and @next_number == old @next_number
   claim every t: Int {
     if t >= time and (old self).is_ready(t) { @is_ready(t) }
@@ -171,6 +172,10 @@ spec fn Slot.covers(self, time: Int) -> Bool { @start <= time < @end }
 
 pub spec fn Timeline.has_music_at(self, time: Int) -> Bool {
   any slot in @slots { slot.covers(time) }
+}
+
+pub spec fn Timeline.holds_nothing_ended_by(self, time: Int) -> Bool {
+  every slot in @slots { slot.end > time }
 }
 
 // A place in one of the queued tracks. It holds the whole track, so a claim about origins covers

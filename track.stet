@@ -31,8 +31,11 @@ BadTrack is Shown {
 // skip may cut it anywhere.
 pub fn Track.new(sample_rate: SampleRate, take frames: List<Frame>, take beats: List<Int>) -> Track
     fails BadTrack {
+  claim succeeds == ((old frames).size > 0 and are_in_order_inside(old beats, (old frames).size))
   claim if succeeds {
-    result.frames.value == old frames and result.beats.value == old beats
+    result.sample_rate == sample_rate
+      and result.frames.value == old frames
+      and result.beats.value == old beats
   }
 
   if frames.is_empty() { fail :empty }
@@ -51,6 +54,12 @@ pub fn Track.with_tempo(
   beats_per_minute: F64,
   first_beat: Int = 0,
 ) -> Track fails BadTrack {
+  claim if succeeds {
+    result.sample_rate == sample_rate
+      and result.frames.value == old frames
+      and result.beats.first() == first_beat
+  }
+
   period = 60.0 * F64(sample_rate) / beats_per_minute
   if not (period.is_finite() and period >= 1.0) { fail :impossible_tempo }
 
@@ -75,6 +84,11 @@ pub fn Track.next_beat(self, position: Int) -> Int {
   if position <= 0 { return 0 }
   if @beats.is_empty() { return position }
   @beats.get(@beats.partition_point(beat => beat < position)) else @frames.size
+}
+
+spec fn are_in_order_inside(beats: [Int], length: Int) -> Bool {
+  (every beat in beats { 0 <= beat < length })
+    and every i in 1..beats.size { beats[i - 1] < beats[i] }
 }
 
 // Whether a skip may cut the track just before a frame. Its start and end count as beats.

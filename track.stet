@@ -60,13 +60,32 @@ pub fn Track.with_tempo(
       and result.beats.first() == first_beat
   }
 
+  // The beats don't drift, and they go on to the end of the track.
+  spec frames_per_beat = 60.0 * F64(sample_rate) / beats_per_minute
+  claim if succeeds and is_precise(result.frames.size, frames_per_beat) {
+    are_steady(result.beats.value, first_beat, frames_per_beat)
+      and F64(first_beat) + F64(result.beats.size) * frames_per_beat
+        >= F64(result.frames.size) - beat_tolerance
+  }
+
   period = 60.0 * F64(sample_rate) / beats_per_minute
   if not (period.is_finite() and period >= 1.0) { fail :impossible_tempo }
+
+  spec is_covered = is_precise(frames.size, period) and 0 <= first_beat < frames.size
 
   // Each beat is measured from the first, since adding up rounded periods would drift.
   var beats: List<Int> = [first_beat]
   for count in 1..frames.size {
+    invariant beats.size == count
+    invariant if is_covered { are_steady(beats, first_beat, period) }
+    invariant if is_covered { F64(first_beat) + F64(count) * period >= F64(count) - 0.001 }
+
     position = (F64(first_beat) + F64(count) * period).round()
+    prove if is_covered { position >= 0.0 }
+    prove if is_covered and position >= F64(frames.size) {
+      F64(first_beat) + F64(count) * period >= F64(frames.size) - beat_tolerance
+    }
+
     beat = position.to_int(0, frames.size) else break
     if beat == frames.size { break }
     beats.push(beat)
@@ -89,6 +108,21 @@ pub fn Track.next_beat(self, position: Int) -> Int {
 spec fn are_in_order_inside(beats: [Int], length: Int) -> Bool {
   (every beat in beats { 0 <= beat < length })
     and every i in 1..beats.size { beats[i - 1] < beats[i] }
+}
+
+// Half a frame, and a little for the rounding of floats.
+const beat_tolerance = 0.501
+
+// Whether a track and its beat are short enough for floats to keep to that tolerance. The limit is
+// a day at 48 kHz.
+spec fn is_precise(length: Int, period: F64) -> Bool {
+  length <= 1 << 32 and period <= F64(1 << 32)
+}
+
+spec fn are_steady(beats: [Int], first_beat: Int, period: F64) -> Bool {
+  every count, beat in beats {
+    (F64(beat) - F64(first_beat) - F64(count) * period).abs() <= beat_tolerance
+  }
 }
 
 // Whether a skip may cut the track just before a frame. Its start and end count as beats.

@@ -25,6 +25,42 @@ test "a steady tempo doesn't drift when a beat isn't a whole number of frames" {
   expect Track.with_tempo(10, quiet(21), 180.0, 1).beats.value == [1, 4, 8, 11, 14, 18]
 }
 
+// Checks a tempo in whole numbers, so that no rounding is shared with the code. Beat k belongs
+// k * 6000 * rate / hundredths frames after the first, where the tempo is in hundredths of a beat a
+// minute. Distances are multiplied by 2 * hundredths, which makes half a frame `hundredths`.
+fn check_tempo(rate: Int, length: Size, hundredths: Int, first_beat: Int) {
+  beats = Track.with_tempo(rate, quiet(length), F64(hundredths) / 100.0, first_beat).beats
+  for count, beat in beats.value {
+    expect (2 * hundredths * (beat - first_beat) - 12_000 * rate * count).abs() <= hundredths
+  }
+
+  // No beat is missing at the end, since the next one is nearest to a frame beyond the track.
+  expect 12_000 * rate * beats.size >= 2 * hundredths * (length - first_beat) - hundredths
+}
+
+test "a steady tempo is still on the nearest frame at the end of a song" {
+  set_time_limit(120s)
+  (rate, hundredths) = each((44_100, 12_800), (44_100, 17_400), (48_000, 14_000), (48_000, 12_753))
+  check_tempo(rate, 7 * 60 * rate, hundredths, 12_345)
+}
+
+test "any steady tempo has every beat, each on the nearest frame" (
+  extra_rate: u8,
+  last_frame: u16,
+  slack: u16,
+  offset: u16,
+) {
+  rate = Int(extra_rate) + 1
+  length = Int(last_frame) + 1
+  fastest = 6000 * rate
+  check_tempo(rate, length, 1 + Int(slack) * (fastest - 1) / 65_535, Int(offset) % length)
+}
+
+test "a beat that rounds to the end of the track is left out" {
+  expect Track.with_tempo(10, quiet(7), 180.0).beats.value == [0, 3]
+  expect Track.with_tempo(10, quiet(8), 180.0).beats.value == [0, 3, 7]
+}
+
 test "a tempo that no track could have is refused" {
   tempo = each(0.0, -120.0, 601.0, 0.0 / 0.0, F64.infinity())
   expect Track.with_tempo(10, quiet(9), tempo) fails :impossible_tempo

@@ -6,11 +6,24 @@ const rate = 48_000
 const margin = rate / 50
 const block_size = 441  // It doesn't divide the ring, so blocks wrap at many places.
 const song_length = 200 * rate + 1
-const beat_length = 22_500  // 128 beats a minute.
 const song_count = 3
+
+// Only the first of these has a whole number of frames in a beat.
+const beats_per_minute = [128, 140, 174]
 
 fn frame_of(song: Int, position: Int) -> Frame {
   Frame { left: i16.wrap(position), right: i16(position / 1000 + song * 10_000) }
+}
+
+// The first beat at or after a position. It's worked out in whole numbers, unlike the track's own.
+fn next_beat(song: Int, position: Int) -> Int {
+  tempo = beats_per_minute[song]
+  var count = 0
+  loop {
+    beat = (2 * count * 60 * rate + tempo) / (2 * tempo)
+    if beat >= position { return min(beat, song_length) }
+    count += 1
+  }
 }
 
 // Follows the music a frame at a time, knowing when each command takes effect.
@@ -26,10 +39,7 @@ type Listener {
 fn Listener.hear(edit self, frame: Frame) {
   if @next_volume is some((time, volume)) and time == @time { @volume = volume }
   if @next_skip == @time or @position == song_length {
-    if @position % beat_length != 0 and @position != song_length {
-      panic("off the beat at {@time}")
-    }
-
+    if next_beat(@song, @position) != @position { panic("off the beat at {@time}") }
     (@song, @position) = ((@song + 1) % song_count, 0)
   }
 
@@ -38,12 +48,19 @@ fn Listener.hear(edit self, frame: Frame) {
   @time += 1
 }
 
-fn main() {
-  songs = List.filled_by(
-    song_count,
-    song => Track.with_tempo(rate, List.filled_by(song_length, i => frame_of(song, i)), 128.0),
-  )
+// How long a skip has to wait for the first beat beyond the margin.
+fn Listener.skip_delay(self) -> Int {
+  if @position + margin >= song_length { panic("this class never skips as a song ends") }
+  next_beat(@song, @position + margin) - @position
+}
 
+fn song_of(song: Int) -> Track {
+  frames = List.filled_by(song_length, i => frame_of(song, i))
+  Track.with_tempo(rate, frames, F64(beats_per_minute[song]))
+}
+
+fn main() {
+  songs = List.filled_by(song_count, song => song_of(song))
   var player = Player(Settings { sample_rate: rate, depth: 10 * rate, margin })
   for number in 0..10_000 { player.enqueue(songs[number % song_count]) }
 
@@ -54,7 +71,7 @@ fn main() {
 
     if turn % 30_011 == 7 {
       report = player.skip()
-      if not margin <= report.delay_frames < margin + beat_length { panic("late skip: {report}") }
+      if report.delay_frames != listener.skip_delay() { panic("not the first beat: {report}") }
       listener.next_skip = listener.time + report.delay_frames
     }
 

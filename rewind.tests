@@ -185,3 +185,9 @@ test "a delay of minutes is as exact as a short one" {
   for _ in 0..200 { player.enqueue(second_and_a_frame) }
   expect player.enqueue(second_and_a_frame).delay == 200s + 4535us
 }
+
+test "a refused command says why" {
+  wrong_rate = WrongSampleRate { track: 44_100, player: 48_000 }
+  expect wrong_rate.text() == "the track is at 44100 Hz, but the player is at 48000 Hz"
+  expect NothingToSkip {}.text() == "there's no track left to skip"
+}

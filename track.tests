@@ -75,3 +75,11 @@ test "the slowest and fastest tempos work" {
   expect Track.with_tempo(10, quiet(4), 1e-200).beats.value == [0]
   expect Track.with_tempo(10, quiet(4), 600.0).beats.value == [0, 1, 2, 3]
 }
+
+test "a refused track says why" {
+  expect BadTrack.empty.text() == "the track has no frames"
+  expect BadTrack.beat_outside_track(2).text() == "beat 2 is outside the track"
+  expect BadTrack.beat_out_of_order(3).text() == "beat 3 isn't later than the one before it"
+  expect BadTrack.impossible_tempo.text()
+    == "the tempo has to be above 0, and at most one beat for each frame"
+}

@@ -53,23 +53,53 @@ class. With ten seconds buffered at 48 kHz, a command takes about 0.3 ms on an x
 filling and playing a second of sound takes about 0.05 ms.
 
 ## What's proved
-- No call rewrites a frame inside the safety margin, or throws away buffered sound.
+The sound:
+- No call rewrites a frame inside the safety margin, throws away buffered sound or changes the
+  settings.
 - The sound before a command's reported time is unchanged. From that time on, it's the queued
   tracks' own frames at the current volume, whether it was buffered before the command or after.
-  The delay in frames is the distance from the speaker to that time.
 - `fill` and `play` never change what's still to be heard. `play` gives exactly that sound while the
   buffer lasts, and then silence, which it counts.
 - A volume change takes effect at the first frame that can be changed.
-- A skip lands on the first beat that can be changed, takes out the rest of one track, and closes
-  the gap. It's refused only if every track has been skipped or ends too soon. A track's start and
-  end count as beats, and so does every frame of a track that has none.
-- A command changes no buffered frame but those that it reports as redone.
 - A scaled sample is within one step of the exact product. Volume 100 is exact, and 0 is silent.
-- `fill`, `play`, `set_volume` and `skip` never allocate. The only panics are for counts that take
-  thousands of years to reach, and for a caller's argument that's outside its range.
+
+Skips and beats:
+- `enqueue` puts a track's own frames and beats in the queue, and they stay together through every
+  later call. A track's start and end count as beats, and so does every frame of a track that has
+  none.
+- A skip lands on the first beat that can be changed. It takes out the rest of one track, and the
+  next one starts there from its first frame.
+- A skip ends the track that's due at the first frame that can be changed, or the one after the last
+  track that was skipped, whichever is later. It's refused only if there's no such track. So two
+  presses with nothing played between them pass two tracks on the same beat (proved.stet).
+- `Track` accepts just the tracks that have frames, and whose beats are in order and inside them.
+- If `with_tempo` accepts a track, each beat is within 0.501 frames of its exact time, and they go on
+  to the end. That's proved where the track and one beat are each at most 2^32 frames long, which is
+  a day at 48 kHz.
+
+What it reports:
+- A command renders again exactly the buffered frames that it affects, and `redone` counts them. A
+  frame is affected if its place in the queue changes, or if the volume does while a track is playing
+  there. `fill` renders only the frames that it adds. The count is of the frames that are passed to
+  the ring's two writing methods, so it isn't a limit on a call's time.
+- `delay_frames` is the distance from the speaker to the reported time, and `delay` is the same at
+  the player's sample rate, rounded down to a microsecond.
+- `stretches` lists all the buffered music and nothing else, in order, with one stretch for each
+  track. Each frame in the ring, even in the margin, is the one that it names, at some volume.
+- No music lies beyond `remaining`, and from the margin until then it has no gap.
+
+Running it:
+- `fill`, `play`, `set_volume` and `skip` never allocate. They and `enqueue` always come to an end.
+- After a `fill`, the player holds no track that has been played.
+- The only panics are for counts that take thousands of years to reach, and for a caller's argument
+  that's outside its range. That range is checked at run time, unless the caller proves it.
 
 ## What's only tested
-That a command redoes no more than it affects, which track a skip picks where two meet, the list of
-stretches, the delay as a Duration, the beats of a steady tempo, which tracks are refused, and the
-release of played tracks. tests/foresight.tests compares random classes with a plain renderer that
-knows every command in advance, and test/hour.stet checks each frame of a full-size hour.
+- A whole class. The proofs take one call at a time, apart from the two quick skips.
+  tests/foresight.tests compares random classes with a plain renderer that knows every command in
+  advance. test/hour.stet checks each frame and each skip's beat in a full-size hour, at three tempos.
+- Which tempos and first beats `with_tempo` accepts, and that each of its beats is on the very
+  nearest frame. The tests include songs of seven minutes.
+- The reason that a refusal gives, and its message.
+
+Speed is only measured, by bench/main.stet.

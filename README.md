@@ -73,14 +73,14 @@ Skips and beats:
   track that was skipped, whichever is later. It's refused only if there's no such track. So two
   presses with nothing played between them pass two tracks on the same beat (proved.stet).
 - `Track` accepts just the tracks that have frames, and whose beats are in order and inside them.
-- If `with_tempo` accepts a track, each beat is within 0.501 frames of its exact time, and they go on
-  to the end. That's proved where the track and one beat are each at most 2^32 frames long, which is
-  a day at 48 kHz.
+- If `with_tempo` accepts a track, each beat is within 0.501 frames of its exact time, and they go
+  on to the end. That's proved where the track and one beat are each at most 2^32 frames long, which
+  is a day at 48 kHz.
 
 What it reports:
 - A command renders again exactly the buffered frames that it affects, and `redone` counts them. A
-  frame is affected if its place in the queue changes, or if the volume does while a track is playing
-  there. `fill` renders only the frames that it adds. The count is of the frames that are passed to
+  frame is affected if its place in the queue changes, or if the volume does while a track is
+  playing there. `fill` renders only the frames that it adds. The count is of the frames passed to
   the ring's two writing methods, so it isn't a limit on a call's time.
 - `delay_frames` is the distance from the speaker to the reported time, and `delay` is the same at
   the player's sample rate, rounded down to a microsecond.
@@ -89,7 +89,8 @@ What it reports:
 - No music lies beyond `remaining`, and from the margin until then it has no gap.
 
 Running it:
-- `fill`, `play`, `set_volume` and `skip` never allocate. They and `enqueue` always come to an end.
+- `fill`, `play`, `set_volume` and `skip` never allocate. That's checked for this package's native
+  code, and not again in an importer's program. They and `enqueue` always come to an end.
 - After a `fill`, the player holds no track that has been played.
 - The only panics are for counts that take thousands of years to reach, and for a caller's argument
   that's outside its range. That range is checked at run time, unless the caller proves it.
@@ -97,7 +98,8 @@ Running it:
 ## What's only tested
 - A whole class. The proofs take one call at a time, apart from the two quick skips.
   tests/foresight.tests compares random classes with a plain renderer that knows every command in
-  advance. test/hour.stet checks each frame and each skip's beat in a full-size hour, at three tempos.
+  advance. test/hour.stet checks each frame and each skip's beat in a full-size hour, at three
+  tempos.
 - Which tempos and first beats `with_tempo` accepts, and that each of its beats is on the very
   nearest frame. The tests include songs of seven minutes.
 - The reason that a refusal gives, and its message.

@@ -167,6 +167,16 @@ test "skipping the last track leaves silence, and nothing more to skip" {
   expect player.hear(7) == frames_of([10, 11, 12, 0, 0, 0, 0])
 }
 
+test "nothing remains of a track that's skipped before it starts" {
+  // The music has run out, or it does so inside the margin.
+  (played, music_left) = each((0, 1), (3, 0))
+  var player = playing([ramp(10, 1)])
+  _ = player.hear(played)
+  player.enqueue(ramp(50, 20, [5]))
+  player.skip()
+  expect player.remaining() == music_left
+}
+
 test "a track that ends inside the margin can't be skipped" {
   var player = playing([ramp(10, 2, [1])])
   expect player.skip() fails NothingToSkip {}

@@ -122,6 +122,9 @@ pub fn Player.remaining(self) -> Int {
 
   claim every time: Int { time < @now() + result or @origin_at(time) is none }
 
+  // It ends on the last frame of music, so it's 0 as soon as there's none left to hear.
+  claim result == 0 or @origin_at(@now() + result - 1) is not none
+
   max(@timeline.end() - @now(), 0)
 }
 

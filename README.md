@@ -42,7 +42,7 @@ time passes only when you call `play`.
 | `set_volume(percent)` | Changes the volume, from 0 to 100, just after the margin. |
 | `skip()` | Moves to the next track on the first beat that can be changed. It fails if there's no track left to skip. |
 | `stretches()` | Says which track and position each stretch of buffered music came from. |
-| `now()`, `buffered()`, `remaining()` | Count the frames that have been played, that are in the ring, and that are left until the queue runs out. |
+| `now()`, `buffered()`, `remaining()` | Count the frames that have been played, that are in the ring, and that are left until the music runs out. |
 
 `enqueue`, `set_volume` and `skip` return a `Report`: the `time` at which the command takes effect,
 the `delay` until then, and how many frames were `redone`. A later skip may bring a queued track
@@ -86,7 +86,8 @@ What it reports:
   the player's sample rate, rounded down to a microsecond.
 - `stretches` lists all the buffered music and nothing else, in order, with one stretch for each
   track. Each frame in the ring, even in the margin, is the one that it names, at some volume.
-- No music lies beyond `remaining`, and from the margin until then it has no gap.
+- `remaining` ends on the last frame of music, and is 0 if there's none left. From the margin until
+  then, the music has no gap.
 
 Running it:
 - `fill`, `play`, `set_volume` and `skip` never allocate. That's checked for this package's native

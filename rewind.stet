@@ -113,7 +113,7 @@ pub fn Player.buffered(self) -> Int {
   @ring.buffered()
 }
 
-// How many frames the speaker can play before the queue runs out.
+// How many frames the speaker can play before the music runs out.
 pub fn Player.remaining(self) -> Int {
   // The music lasts that long with no gap beyond the margin, and there's none afterward.
   claim result >= 0 and every time: Int {
@@ -125,7 +125,7 @@ pub fn Player.remaining(self) -> Int {
   // It ends on the last frame of music, so it's 0 as soon as there's none left to hear.
   claim result == 0 or @origin_at(@now() + result - 1) is not none
 
-  max(@timeline.end() - @now(), 0)
+  max(@timeline.music_end() - @now(), 0)
 }
 
 // Says where the buffered music came from, in the order that it will play.

@@ -28,12 +28,21 @@ pub data Cut { time: Int, removed: Int }
 
 pub fn Timeline.new() -> Timeline { Timeline { slots: [], next_number: 0 } }
 
-// The time from which there is only silence.
+// Where the last track ends, even if a skip has left it no frames.
 pub fn Timeline.end(self) -> Int {
   claim every slot in @slots { slot.end <= result }
   claim result == 0 or any slot in @slots { slot.end == result }
 
   @slots.last()?.end else 0
+}
+
+// The time from which there is only silence. It's before `end` if a track was queued into silence,
+// and then skipped before it started.
+pub fn Timeline.music_end(self) -> Int {
+  claim result == 0 or @has_music_at(result - 1)
+  claim every time: Int { time < result or not @has_music_at(time) }
+
+  @slots.last_where(slot => slot.start < slot.end)?.end else 0
 }
 
 // Adds a track after the others, but not before `earliest`, and returns when it starts.

@@ -93,8 +93,10 @@ Running it:
 - `fill`, `play`, `set_volume` and `skip` never allocate. That's checked for this package's native
   code, and not again in an importer's program. They and `enqueue` always come to an end.
 - After a `fill`, the player holds no track that has been played.
-- The only panics are for counts that take thousands of years to reach, and for a caller's argument
-  that's outside its range. That range is checked at run time, unless the caller proves it.
+- Making a track or a player never panics. Nor does any of a player's calls, while what it has
+  played and queued comes to less than 36,000 years and 2^56 frames (proved.stet). That leaves out
+  running out of memory, and an argument that's outside its range, such as a volume of 110. The
+  range is checked at run time, unless the caller proves it.
 
 ## What's only tested
 - A whole class. The proofs take one call at a time, apart from the two quick skips.

@@ -1,5 +1,5 @@
 // Rules about several calls, which are proved by making those calls. Nothing runs this file.
-import ./rewind { Player, Report }
+import ./rewind { Frame, Player, Report, Track, Volume }
 
 // Two presses, with nothing played between them, land on the same beat. From there the class hears
 // the track after next from its start, or silence if there's no such track.
@@ -22,4 +22,31 @@ pub fn skip_twice(edit player: Player) -> (Report, Report) {
   prove player.is_beat(first.time)
   prove every time in player.first_changeable()..first.time { not player.is_beat(time) }
   (first, player.skip())
+}
+
+pub type Call = enqueue(Track) | set_volume(Volume) | skip | fill | play | inspect
+
+// The player's `must` line allows any `panic` that's written out, so this says when they can't be
+// reached.
+pub fn call_without_panic(edit player: Player, take call: Call, edit out: [Frame]) {
+  proved require is_within_limits(player, out.size)
+  proved require if call is :enqueue(track) { is_within_limits(player, track.frames.size) }
+  claim never panics
+
+  match call {
+    :enqueue(track) => player.enqueue(track)
+    :set_volume(volume) => player.set_volume(volume)
+    :skip => player.skip()
+    :fill => player.fill()
+    :play => _ = player.play(edit out)
+    :inspect => _ = (player.now(), player.buffered(), player.remaining(), player.stretches())
+  }
+}
+
+// Whether a class is still far shorter than any count can hold, once some frames are added to it.
+spec fn is_within_limits(player: Player, added: Int) -> Bool {
+  length = player.now() + max(player.remaining(), player.depth()) + added
+  length <= 36_000 * 365 * 24 * 3600 * player.sample_rate
+    and length < 1 << 56
+    and player.queued_count() < 1 << 56
 }

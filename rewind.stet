@@ -99,6 +99,7 @@ pub fn Player.new(settings: Settings) -> Player {
   claim result.queued_count() == 0 and result.track_to_skip() == 0
   claim result.sample_rate == settings.sample_rate and result.volume == 100
   claim result.ring.depth() == settings.depth and result.ring.margin == settings.margin
+  claim never panics
 
   Player { sample_rate: settings.sample_rate, ring: Ring.new(settings.depth, settings.margin) }
 }
@@ -323,6 +324,8 @@ fn render(edit output: Ring, plan: Timeline, volume: Volume, from: Int, to: Int)
 pub spec fn Player.sound_at(self, time: Int) -> Frame {
   if time < @ring.written { @ring.frame_at(time) } else { @source_at(time).at_volume(@volume) }
 }
+
+pub spec fn Player.depth(self) -> Int { @ring.depth() }
 
 // How many tracks have ever been queued, which is the number that the next one gets.
 pub spec fn Player.queued_count(self) -> Int { @timeline.next_number }

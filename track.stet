@@ -38,6 +38,8 @@ pub fn Track.new(sample_rate: SampleRate, take frames: List<Frame>, take beats: 
       and result.beats.value == old beats
   }
 
+  claim never panics
+
   if frames.is_empty() { fail :empty }
   for index, beat in beats {
     if not 0 <= beat < frames.size { fail :beat_outside_track(index) }
@@ -67,6 +69,8 @@ pub fn Track.with_tempo(
       and F64(first_beat) + F64(result.beats.size) * frames_per_beat
         >= F64(result.frames.size) - beat_tolerance
   }
+
+  claim never panics
 
   period = 60.0 * F64(sample_rate) / beats_per_minute
   if not (period.is_finite() and period >= 1.0) { fail :impossible_tempo }

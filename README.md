@@ -73,9 +73,9 @@ Skips and beats:
   track that was skipped, whichever is later. It's refused only if there's no such track. So two
   presses with nothing played between them pass two tracks on the same beat (proved.stet).
 - `Track` accepts just the tracks that have frames, and whose beats are in order and inside them.
-- If `with_tempo` accepts a track, each beat is within 0.501 frames of its exact time, and they go
-  on to the end. That's proved where the track and one beat are each at most 2^32 frames long, which
-  is a day at 48 kHz.
+- `with_tempo` accepts any tempo whose beat is at least two frames long, if the first beat is inside
+  the track. Each beat is within 0.501 frames of its exact time, and they go on to the end. Both are
+  proved where the track and one beat are each at most 2^32 frames long, which is a day at 48 kHz.
 
 What it reports:
 - A command renders again exactly the buffered frames that it affects, and `redone` counts them. A
@@ -103,8 +103,8 @@ Running it:
   tests/foresight.tests compares random classes with a plain renderer that knows every command in
   advance. test/hour.stet checks each frame and each skip's beat in a full-size hour, at three
   tempos.
-- Which tempos and first beats `with_tempo` accepts, and that each of its beats is on the very
-  nearest frame. The tests include songs of seven minutes.
+- What `with_tempo` does with a tempo outside those limits, such as 0, and that each of its beats is
+  on the very nearest frame. The tests include songs of seven minutes.
 - The reason that a refusal gives, and its message.
 
 Speed is only measured, by bench/main.stet.

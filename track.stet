@@ -70,6 +70,11 @@ pub fn Track.with_tempo(
         >= F64(result.frames.size) - beat_tolerance
   }
 
+  // Any tempo that music could have is accepted, at any sample rate.
+  claim if is_precise((old frames).size, frames_per_beat) and frames_per_beat >= 2.0 {
+    succeeds == (0 <= first_beat < (old frames).size)
+  }
+
   claim never panics
 
   period = 60.0 * F64(sample_rate) / beats_per_minute

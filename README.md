@@ -46,7 +46,8 @@ time passes only when you call `play`.
 
 `enqueue`, `set_volume` and `skip` return a `Report`: the `time` at which the command takes effect,
 the `delay` until then, and how many frames were `redone`. A later skip may bring a queued track
-forward. A Player has one owner and no lock, so make its calls one at a time.
+forward, or drop it. A Player has one owner and no lock, so make its calls one at a time. Call
+`fill` before the first `play`, since music that isn't buffered in time is lost.
 
 NOTES.md has the edge cases. demo/main.stet is a longer example, and bench/main.stet times an hour's
 class. With ten seconds buffered at 48 kHz, a command takes about 0.3 ms on an x86-64 server, and

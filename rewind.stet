@@ -225,7 +225,8 @@ pub fn Player.set_volume(edit self, volume: Volume) -> ignorable Report {
 }
 
 // Moves to the next track on the first beat that can still be changed, or to silence if there's no
-// next track. Each call skips one more track, even if the last skip hasn't been heard yet.
+// next track. If that beat is more than two seconds beyond the margin, it doesn't wait for it. Each
+// call skips one more track, even if the last skip hasn't been heard yet.
 pub fn Player.skip(edit self) -> ignorable Report fails NothingToSkip {
   spec before = old self
 
@@ -254,7 +255,7 @@ pub fn Player.skip(edit self) -> ignorable Report fails NothingToSkip {
   old_end = @timeline.end()
   Cut { time, removed } = @timeline.skip(@ring.first_changeable()) else fail NothingToSkip {}
 
-  // After its last beat, a track ends when it would have anyway.
+  // If the beat is the track's own end, it ends when it would have anyway.
   if removed == 0 { return @report(time, 0) }
   @report(time, redo(edit @ring, @timeline, @volume, time, old_end))
 }

@@ -111,7 +111,10 @@ pub fn Track.next_beat(self, position: Int) -> Int {
 
   if position <= 0 { return 0 }
   if @beats.is_empty() { return position }
-  @beats.get(@beats.partition_point(beat => beat < position)) else @frames.size
+  marked = @beats.get(@beats.partition_point(beat => beat < position)) else @frames.size
+
+  // A skip waits two seconds at most. Doubling the sample rate could overflow.
+  if marked - position - @sample_rate > @sample_rate { position } else { marked }
 }
 
 spec fn are_in_order_inside(beats: [Int], length: Int) -> Bool {
@@ -134,8 +137,18 @@ spec fn are_steady(beats: [Int], first_beat: Int, period: F64) -> Bool {
   }
 }
 
-// Whether a skip may cut the track just before a frame. Its start and end count as beats.
+// Whether a skip may cut the track just before a frame. Its start and end count as beats, and so
+// does a frame that's more than two seconds before the next one.
 pub spec fn Track.is_beat(self, position: Int) -> Bool {
   0 <= position <= @frames.size
-    and (position == 0 or position == @frames.size or @beats.size == 0 or @beats.has(position))
+    and (position == 0
+      or position == @frames.size
+      or @beats.size == 0
+      or @beats.has(position)
+      or not @has_beat_between(position, position + 2 * @sample_rate))
+}
+
+// Whether a marked beat or the track's end is at either of two positions, or between them.
+spec fn Track.has_beat_between(self, first: Int, last: Int) -> Bool {
+  first <= @frames.size <= last or any beat in @beats.value { first <= beat <= last }
 }

@@ -21,6 +21,16 @@ test "a track without beats may be cut anywhere" {
   expect Track.new(8, quiet(8), []).next_beat(position) == position
 }
 
+test "a frame that's more than two seconds before the next beat or the end is a beat itself" {
+  track = Track.new(1, quiet(12), [4, 8])
+  expect List.filled_by(13, i => track.next_beat(i)) == [0, 1, 4, 4, 4, 5, 8, 8, 8, 9, 12, 12, 12]
+  expect track.beats.value == [4, 8]
+}
+
+test "a beat is waited for even where two seconds are too many frames to count" {
+  expect Track.new(Int.max_value(), quiet(8), [5]).next_beat(1) == 5
+}
+
 test "a steady tempo doesn't drift when a beat isn't a whole number of frames" {
   expect Track.with_tempo(10, quiet(21), 180.0, 1).beats.value == [1, 4, 8, 11, 14, 18]
 }

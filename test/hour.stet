@@ -6,13 +6,16 @@ const rate = 48_000
 const margin = rate / 50
 const block_size = 441  // It doesn't divide the ring, so blocks wrap at many places.
 const song_length = 200 * rate + 1
-const song_count = 3
+const song_count = 5
 
-// Only the first of these has a whole number of frames in a beat.
-const beats_per_minute = [128, 140, 174]
+// Only 128 has a whole number of frames in a beat.
+const beats_per_minute = [128, 140, 174, 128, 140]
+
+// A skip comes some 76 seconds into a song, which is near the end of just one of these intros.
+const first_beats = [0, 0, 0, 77 * rate, 100 * rate]
 
 fn frame_of(song: Int, position: Int) -> Frame {
-  Frame { left: i16.wrap(position), right: i16(position / 1000 + song * 10_000) }
+  Frame { left: i16.wrap(position), right: i16(position / 1000 + song * 5000) }
 }
 
 // The first beat at or after a position. It's worked out in whole numbers, unlike the track's own.
@@ -20,8 +23,9 @@ fn next_beat(song: Int, position: Int) -> Int {
   tempo = beats_per_minute[song]
   var count = 0
   loop {
-    beat = (2 * count * 60 * rate + tempo) / (2 * tempo)
-    if beat >= position { return min(beat, song_length) }
+    beat = min(first_beats[song] + (2 * count * 60 * rate + tempo) / (2 * tempo), song_length)
+    if beat - position > 2 * rate { return position }
+    if beat >= position { return beat }
     count += 1
   }
 }
@@ -56,7 +60,7 @@ fn Listener.skip_delay(self) -> Int {
 
 fn song_of(song: Int) -> Track {
   frames = List.filled_by(song_length, i => frame_of(song, i))
-  Track.with_tempo(rate, frames, F64(beats_per_minute[song]))
+  Track.with_tempo(rate, frames, F64(beats_per_minute[song]), first_beats[song])
 }
 
 fn main() {

@@ -5,6 +5,9 @@ import rewind { Frame, Player, Report, Settings, Track, Volume }
 
 type Count = Int where 0 <= it <= 16
 
+// At the lowest rates a song may have over two seconds with no beat, and at 1000 it never does.
+const rates = [1, 2, 4, 1000]
+
 // Each bit of beat_bits says whether that frame is a beat.
 data Song { last_frame: Count, beat_bits: u32 }
 
@@ -46,10 +49,12 @@ fn Script.origins(self, until: Int) -> List<Origin?> {
 }
 
 // Whether a skip may land on a frame. Silence is where the last track ends.
-fn Script.is_beat(self, origin: Origin?) -> Bool {
+fn Script.is_beat(self, origin: Origin?, rate: Int) -> Bool {
   Origin { number, position, .. } = origin else return true
   song = @queue[number].song
-  position == 0 or song.has_beat_at(position) or song.beats().is_empty()
+  var next = position
+  while next <= song.last_frame and not song.has_beat_at(next) { next += 1 }
+  position == 0 or next == position or next - position > 2 * rate or song.beats().is_empty()
 }
 
 type Step = enqueue(Song) | set_volume(Volume) | skip | fill | play(Count)
@@ -66,6 +71,7 @@ fn Class.origins(self) -> List<Origin?> { @script.origins(@written) }
 
 fn Class.run(edit self, step: Step) {
   now = @heard.size
+  rate = @settings.sample_rate
   earliest = min(now + @settings.margin, @written)
   before = @origins()
 
@@ -77,7 +83,7 @@ fn Class.run(edit self, step: Step) {
         position => Origin { number, position, volume: 100 }.frame(),
       )
 
-      report = @player.enqueue(Track.new(1000, frames, song.beats()))
+      report = @player.enqueue(Track.new(rate, frames, song.beats()))
       @script.queue.push(Queued { song, from: earliest })
       start = @origins().find_where(origin => origin?.number == number) else panic("it plays")
       @check(report, start, before)
@@ -90,13 +96,14 @@ fn Class.run(edit self, step: Step) {
     :skip => {
       var number = before[earliest]?.number else @script.queue.size, beat = earliest
       while @script.queue.get(number) is some(queued) and queued.cut_at is not none { number += 1 }
-      while not @script.is_beat(before[beat]) { beat += 1 }
+      while not @script.is_beat(before[beat], rate) { beat += 1 }
       if number == @script.queue.size {
         expect @player.skip() fails rewind.NothingToSkip {}
       } else {
         report = @player.skip()
         @script.queue[number].cut_at = beat
         @check(report, beat, before)
+        expect report.delay_frames <= @settings.margin + 2 * rate
       }
     }
     :fill => {
@@ -120,8 +127,9 @@ fn Class.run(edit self, step: Step) {
 fn Class.check(self, report: Report, time: Int, before: [Origin?]) {
   after = @origins()
   delay_frames = time - @heard.size
+  delay = 1s * delay_frames / @settings.sample_rate
   redone = List.filled_by(@written, t => before[t] != after[t]).count(is_changed => is_changed)
-  expect report == Report { time, delay_frames, delay: delay_frames * 1ms, redone }
+  expect report == Report { time, delay_frames, delay, redone }
 }
 
 fn Class.check_buffer(self) {
@@ -142,8 +150,8 @@ fn Class.check_buffer(self) {
   expect listed == expected
 }
 
-fn check_class(depth: Int, margin: Int, steps: [Step]) {
-  settings = Settings { sample_rate: 1000, depth, margin }
+fn check_class(sample_rate: Int, depth: Int, margin: Int, steps: [Step]) {
+  settings = Settings { sample_rate, depth, margin }
   var class = Class { settings, player: Player(settings) }
   for step in steps {
     class.run(step)
@@ -169,7 +177,7 @@ test "any steps sound as if they were known in advance" (
   margin: Count,
   steps: List<Step>,
 ) {
-  check_class(extra_depth + 1, margin, steps)
+  for rate in rates { check_class(rate, extra_depth + 1, margin, steps) }
 }
 
 // Generated lists seldom keep music in the ring for long, and this mix of steps does.
@@ -186,5 +194,6 @@ test "a busy class sounds as if it was known in advance" (seed: u32) {
     })
   }
 
-  check_class(1 + rng.below(24), rng.below(5), steps)
+  (depth, margin) = (1 + rng.below(24), rng.below(5))
+  for rate in rates { check_class(rate, depth, margin, steps) }
 }

@@ -10,7 +10,7 @@ must only panic explicitly
 
 import ./ring { Ring }
 import ./sound
-import ./timeline { Cut, Timeline }
+import ./timeline { Cut, Timeline, first_beat_is_near }
 import ./track
 
 pub type BadTrack = track.BadTrack
@@ -74,6 +74,9 @@ pub type Player {
   }
 
   claim @timeline.is_ready(@ring.first_changeable())
+
+  // Each track counts two seconds in frames just as the player does.
+  claim @timeline.is_all_at(@sample_rate)
 
   // No call rewrites the margin, moves it or throws away buffered sound.
   claim every pub method {
@@ -238,6 +241,9 @@ pub fn Player.skip(edit self) -> ignorable Report fails NothingToSkip {
       and @volume == before.volume
   }
 
+  // However the beats are marked, the instructor isn't kept waiting.
+  claim if succeeds { result.delay_frames <= @ring.margin + 2 * @sample_rate }
+
   claim if succeeds { @lacks_rest_of_track(result.time, before) }
   claim if succeeds { @redid_just_the_affected(result, before) }
   claim @queued_count() == before.queued_count()
@@ -254,6 +260,7 @@ pub fn Player.skip(edit self) -> ignorable Report fails NothingToSkip {
 
   old_end = @timeline.end()
   Cut { time, removed } = @timeline.skip(@ring.first_changeable()) else fail NothingToSkip {}
+  proof first_beat_is_near(before.timeline, time, before.first_changeable(), @sample_rate)
 
   // If the beat is the track's own end, it ends when it would have anyway.
   if removed == 0 { return @report(time, 0) }

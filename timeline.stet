@@ -187,6 +187,10 @@ pub spec fn Timeline.holds_nothing_ended_by(self, time: Int) -> Bool {
   every slot in @slots { slot.end > time }
 }
 
+pub spec fn Timeline.is_all_at(self, sample_rate: Int) -> Bool {
+  every slot in @slots { slot.track.sample_rate == sample_rate }
+}
+
 // A place in one of the queued tracks. It holds the whole track, so a claim about origins covers
 // both the sound and the beats.
 pub spec data Origin { number: Int, track: Track, position: Int }
@@ -238,6 +242,19 @@ pub spec fn Timeline.is_beat(self, time: Int) -> Bool {
 
 pub spec fn Timeline.is_first_beat(self, time: Int, earliest: Int) -> Bool {
   time >= earliest and @is_beat(time) and every t in earliest..time { not @is_beat(t) }
+}
+
+// The first beat from any time on is at most two seconds later.
+pub proof fn first_beat_is_near(timeline: Timeline, time: Int, earliest: Int, sample_rate: Int) {
+  require sample_rate >= 1, timeline.is_all_at(sample_rate), timeline.is_first_beat(time, earliest)
+  claim time <= earliest + 2 * sample_rate
+
+  // It's no later than the track's next beat, or the end that an earlier skip gave the track.
+  if timeline.slots.find_where(slot => slot.covers(earliest)) is some(index) {
+    slot = timeline.slots[index]
+    beat = min(slot.start + slot.track.next_beat(earliest - slot.start), slot.end)
+    prove timeline.is_beat(beat)
+  }
 }
 
 pub spec fn Timeline.has_track_to_skip(self, earliest: Int) -> Bool {

@@ -108,6 +108,7 @@ pub fn Track.next_beat(self, position: Int) -> Int {
   require position <= @frames.size
   claim position <= result and @is_beat(result)
   claim every earlier in position..result { not @is_beat(earlier) }
+  claim result <= max(position, 0) + 2 * @sample_rate
 
   if position <= 0 { return 0 }
   if @beats.is_empty() { return position }

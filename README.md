@@ -40,7 +40,7 @@ time passes only when you call `play`.
 | `play(edit out)` | Plays the next frames, and returns how many were missing because the ring ran dry. |
 | `enqueue(track)` | Adds a track to the queue. It fails if the sample rate isn't the player's. |
 | `set_volume(percent)` | Changes the volume, from 0 to 100, just after the margin. |
-| `skip()` | Moves to the next track on the first beat that can be changed. It fails if there's no track left to skip. |
+| `skip()` | Moves to the next track on the first beat that can be changed, within two seconds of the margin. It fails if there's no track left to skip. |
 | `stretches()` | Says which track and position each stretch of buffered music came from. |
 | `now()`, `buffered()`, `remaining()` | Count the frames that have been played, that are in the ring, and that are left until the music runs out. |
 
@@ -48,6 +48,11 @@ time passes only when you call `play`.
 the `delay` until then, and how many frames were `redone`. A later skip may bring a queued track
 forward, or drop it. A Player has one owner and no lock, so make its calls one at a time. Call
 `fill` before the first `play`, since music that isn't buffered in time is lost.
+
+A skip waits at most two seconds beyond the margin, which is twice the sample rate in frames, and
+isn't a setting. If the next beat is further away, as in a long intro, break or outro, the skip
+lands on the first frame that can be changed. So it can fall between beats that are marked more than
+two seconds apart.
 
 NOTES.md has the edge cases. demo/main.stet is a longer example, and bench/main.stet times an hour's
 class. With ten seconds buffered at 48 kHz, a command takes about 0.3 ms on an x86-64 server, and
@@ -66,10 +71,11 @@ The sound:
 
 Skips and beats:
 - `enqueue` puts a track's own frames and beats in the queue, and they stay together through every
-  later call. A track's start and end count as beats, and so does every frame of a track that has
-  none.
-- A skip lands on the first beat that can be changed. It takes out the rest of one track, and the
-  next one starts there from its first frame.
+  later call. A track's start and end count as beats. So does every frame of a track that has none,
+  and any frame that's more than two seconds before its track's next beat.
+- A skip lands on the first beat that can be changed, and never passes over one. It takes out the
+  rest of one track, and the next one starts there from its first frame.
+- No skip's delay is more than the safety margin plus two seconds.
 - A skip ends the track that's due at the first frame that can be changed, or the one after the last
   track that was skipped, whichever is later. It's refused only if there's no such track. So two
   presses with nothing played between them pass two tracks on the same beat (proved.stet).
@@ -103,7 +109,7 @@ Running it:
 - A whole class. The proofs take one call at a time, apart from the two quick skips.
   tests/foresight.tests compares random classes with a plain renderer that knows every command in
   advance. test/hour.stet checks each frame and each skip's beat in a full-size hour, at three
-  tempos.
+  tempos and with two long intros.
 - What `with_tempo` does with a tempo outside those limits, such as 0, and that each of its beats is
   on the very nearest frame. The tests include songs of seven minutes.
 - The reason that a refusal gives, and its message.

@@ -1,19 +1,24 @@
 # Notes
 
 ## Open questions about the spec
-None.
+1. Should the volume glide if the music ends exactly at the first frame that can be changed? No track
+   sounds there, so the change is made at once. If a track is then queued to start on that frame, the
+   volume steps where the two tracks join. Rule 8 is read as being about two frames of one track.
 
 ## Rules that must always hold
-1. Sound inside the speaker's safety margin is never rewritten.
-2. The class hears exactly what it would have if each command's effective time had been known in
-   advance.
+1. With any settings, sound inside the speaker's safety margin is never rewritten.
+2. With any settings, the class hears exactly what it would have if each command's effective time
+   had been known in advance.
 3. A skip lands on the first beat that can still be changed, and never passes over one.
 4. A command redoes only the sound that it affects.
 5. The delay that a command reports is the delay that the class hears, except that a later skip may
-   bring a queued track forward or drop it.
+   bring a queued track forward or drop it, and a later volume change may overtake a glide.
 6. A stall that is no longer than the buffered sound is never heard, and no command makes the buffer
    shallower.
 7. No skip's delay is more than the safety margin plus two seconds.
+8. While a track sounds, its share never moves by more than 1/F between two frames, nor the volume
+   by more than 100/F, however commands overlap. F is the fade, or 1 if that's 0.
+9. The tracks' shares never add up to more than 1, so a mix never clips.
 
 ## Other rules
 - A track's start and end count as beats, so one that can still be kept from starting is dropped
@@ -27,14 +32,28 @@ None.
 - When a stall outlasts the buffer, or comes before the first fill, the speaker plays silence and
   the music keeps its place in time, since a class runs by the clock. What fell in the gap is lost,
   even a whole announcement.
-- Nothing is faded or beat-matched. A volume change is a step, a skip is a cut, and the next track
-  starts at its first frame, even if its first beat comes later.
+- A glide starts from the volume of the frame before it, and its first frame takes the first step. At
+  time 0, or if no track sounds at the first frame that can be changed, the change is made at once,
+  and a glide that then starts on the same frame starts from that new volume.
+- Setting the latest volume again changes nothing, and reports the first frame that can be changed.
+- If a glide begins by retracing the one before it, its report gives the first frame whose volume
+  differs. That holds even if both start on the same frame, or the music ends before they part.
+- Only a skip that lands after the first frame that its track plays, and before its end, makes a
+  mix. A track that's dropped whole is never heard, and other tracks join with no fade.
+- In a mix, the skipped track fades from whatever share it had, until that's 0 or its frames run
+  out. It can't be skipped again, its beats don't count, and a newly queued track doesn't wait for it.
+- The rise belongs to the queue and not to one track. So a track that starts during it, even after a
+  gap, starts at the share that the rise has got to.
+- Fades and glides run by the clock, through silence and through a dropout.
+- With Match beats, only a track that starts on a mix's very first frame enters at its first marked
+  beat, if that's at most two seconds in. It may be queued after the skip, or brought there by a
+  second press. A fade of 0 still makes a mix for this purpose.
 - A margin as large as the depth is accepted, since each report tells the true delay. Nothing can
   then be redone, so each command waits for all the buffered sound.
 - A player has one owner and no lock, since the speaker is simulated.
 - The safety margin protects only sound that has been rendered. If less than that is buffered, a
   command takes effect at the end of the buffer, so one that's given before the first fill has no
   delay.
-- A frame is affected if a command changes its source position, or changes the volume while a track
-  is playing there. So a skip still redoes frames when the volume is 0.
-- A track that's queued after the music has run out starts at the first frame that can be changed.
+- A frame is affected if a command changes its source position or a track's share there, or changes
+  the volume while a track sounds there. So a skip still redoes frames when the volume is 0.
+- A track that's queued after the queue has run out starts at the first frame that can be changed.

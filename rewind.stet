@@ -8,9 +8,10 @@ pub module
 // A panic would silence the class.
 must only panic explicitly
 
+import ./glide { Glide }
 import ./ring { Ring }
 import ./sound
-import ./timeline { Cut, Timeline, first_beat_is_near }
+import ./timeline { Cut, Timeline, block_size, first_beat_is_near }
 import ./track
 
 pub type BadTrack = track.BadTrack
@@ -24,11 +25,13 @@ pub type Volume = sound.Volume
 pub const silence: Frame = sound.silence
 
 pub type Depth = Size where it >= 1
+pub type Fade = Int where 0 <= it <= sound.max_fade
 
 pub data Settings {
   sample_rate: SampleRate,
-  depth: Depth,  // The frames that the ring holds, which is the longest stall that it can hide.
-  margin: Size,  // The frames just ahead of the speaker that are never rewritten.
+  depth: Depth,    // The frames that the ring holds, which is the longest stall that it can hide.
+  margin: Size,    // The frames just ahead of the speaker that are never rewritten.
+  fade: Fade = 0,  // The frames that a whole fade or glide takes. 0 acts as 1, which is a cut.
 }
 
 // What a command did.
@@ -57,23 +60,33 @@ NothingToSkip is Shown {
 
 pub type Player {
   pub readonly sample_rate: SampleRate,
-  pub readonly volume: Volume = 100,
+  pub readonly volume: Volume = 100,  // The latest to be set, which a glide may not have reached.
+  glide: Glide,
   ring: Ring,
   timeline: Timeline = Timeline(),
 }
   // Beyond the margin, the ring never holds sound that a command has made stale.
   claim every time in @ring.first_changeable()..@ring.written {
-    @ring.frame_at(time) == @timeline.frame_at(time).at_volume(@volume)
+    @ring.frame_at(time) == @planned_at(time)
   }
 
   // The margin may have an earlier volume, but it too comes from where the timeline says.
   claim every time in @ring.played..@ring.written {
-    any volume: Volume {
-      @ring.frame_at(time) == @timeline.frame_at(time).at_volume(volume)
+    any level in 0..=100 * @steps() {
+      @ring.frame_at(time) == @timeline.frame_at(time).at_level(level, @steps())
     }
   }
 
   claim @timeline.is_ready(@ring.first_changeable())
+  claim @glide.target == @volume and @glide.start <= @ring.first_changeable()
+
+  // The volume moves by 100 / steps() points a frame until it's at the latest value, and stays
+  // there.
+  claim every time: Int {
+    if time >= @first_changeable() {
+      @level_at(time) == step_toward(@level_at(time - 1), @volume * @steps())
+    }
+  }
 
   // Each track counts two seconds in frames just as the player does.
   claim @timeline.is_all_at(@sample_rate)
@@ -89,7 +102,9 @@ pub type Player {
 
   // The settings never change, so a delay is always worked out at the rate that the caller gave.
   claim every pub method {
-    @sample_rate == old @sample_rate and @ring.depth() == (old @ring).depth()
+    @sample_rate == old @sample_rate
+      and @ring.depth() == (old @ring).depth()
+      and @steps() == (old self).steps()
   }
 
   // Only a skip puts the track to skip ahead of the one that's due, and no call takes a skip back.
@@ -102,9 +117,14 @@ pub fn Player.new(settings: Settings) -> Player {
   claim result.queued_count() == 0 and result.track_to_skip() == 0
   claim result.sample_rate == settings.sample_rate and result.volume == 100
   claim result.ring.depth() == settings.depth and result.ring.margin == settings.margin
+  claim result.steps() == max(settings.fade, 1)
   claim never panics
 
-  Player { sample_rate: settings.sample_rate, ring: Ring.new(settings.depth, settings.margin) }
+  Player {
+    sample_rate: settings.sample_rate,
+    glide: Glide.at_rest(max(settings.fade, 1), 100),
+    ring: Ring.new(settings.depth, settings.margin),
+  }
 }
 
 // The time of the next frame that the speaker plays.
@@ -149,7 +169,7 @@ pub fn Player.fill(edit self) -> ignorable Int {
   claim never allocates
 
   @timeline.forget_before(@now())
-  render(edit @ring, @timeline, @volume, @ring.written, @ring.limit())
+  render(edit @ring, @timeline, @glide, @ring.written, @ring.limit())
 }
 
 // The speaker plays the next out.size frames into `out`. Returns how many were missing because a
@@ -181,7 +201,7 @@ pub fn Player.enqueue(edit self, take next: Track) -> ignorable Report fails Wro
   claim if succeeds {
     result.time == max(before.now() + before.remaining(), before.first_changeable())
       and @obeys(result, before)
-      and @volume == before.volume
+      and identical(@glide, before.glide)
       and @now() + @remaining() == result.time + frames.size
       and every time in result.time..result.time + frames.size {
         @source_at(time) == frames[time - result.time]
@@ -209,22 +229,47 @@ pub fn Player.enqueue(edit self, take next: Track) -> ignorable Report fails Wro
   }
 
   start = @timeline.append(next, @ring.first_changeable())
-  @report(start, redo(edit @ring, @timeline, @volume, start, @timeline.end()))
+  @report(start, redo(edit @ring, @timeline, @glide, start, @timeline.end()))
 }
 
-// Changes the volume from the first frame that can still be changed.
+// Glides to a volume, from the first frame that can still be changed. If that begins by retracing
+// a glide that's under way, the report gives the frame at which the two part.
 pub fn Player.set_volume(edit self, volume: Volume) -> ignorable Report {
-  claim result.time == (old self).first_changeable() and @obeys(result, old self)
-  claim @redid_just_the_affected(result, old self)
-  claim @volume == volume and identical(@timeline, old @timeline)
+  spec before = old self
+  spec first = before.first_changeable()
+
+  claim @obeys(result, before) and @redid_just_the_affected(result, before)
+  claim @volume == volume and identical(@timeline, before.timeline)
+  claim if volume == before.volume {
+    result.time == first and identical(self, before)
+  } else if first == 0 or before.origin_at(first) is none {
+    result.time == first and @level_at(first - 1) == volume * @steps()
+  } else {
+    result.time >= first
+      and @level_at(result.time) != before.level_at(result.time)
+      and every time in first - 1..result.time { @level_at(time) == before.level_at(time) }
+  }
+
   claim terminates
   claim never allocates
 
-  time = @ring.first_changeable()
-  if volume == @volume { return @report(time, 0) }
+  earliest = @ring.first_changeable()
+  if volume == @volume { return @report(earliest, 0) }
+
+  // A step can't click if there's no sound for it to interrupt.
+  end = @timeline.music_end()
+  is_at_once = earliest == 0 or end <= earliest
+  next = if is_at_once {
+    Glide.at_rest(@glide.steps, volume)
+  } else {
+    @glide.toward(volume, earliest)
+  }
+
+  time = if is_at_once { earliest } else { next.parts_from(@glide) }
 
   @volume = volume
-  @report(time, redo(edit @ring, @timeline, @volume, time, @timeline.end()))
+  @glide = next
+  @report(time, redo(edit @ring, @timeline, @glide, time, end))
 }
 
 // Moves to the next track on the first beat that can still be changed, or to silence if there's no
@@ -238,7 +283,7 @@ pub fn Player.skip(edit self) -> ignorable Report fails NothingToSkip {
   claim if succeeds {
     before.timeline.is_first_beat(result.time, before.first_changeable())
       and @obeys(result, before)
-      and @volume == before.volume
+      and identical(@glide, before.glide)
   }
 
   // However the beats are marked, the instructor isn't kept waiting.
@@ -264,10 +309,10 @@ pub fn Player.skip(edit self) -> ignorable Report fails NothingToSkip {
 
   // If the beat is the track's own end, it ends when it would have anyway.
   if removed == 0 { return @report(time, 0) }
-  @report(time, redo(edit @ring, @timeline, @volume, time, old_end))
+  @report(time, redo(edit @ring, @timeline, @glide, time, old_end))
 }
 
-fn Player.report(self, time: Size, redone: Int) -> Report {
+fn Player.report(self, time: Int, redone: Int) -> Report {
   delay_frames = time - @now()
   delay = duration_of(delay_frames, @sample_rate) else panic("a delay is under 36,000 years")
   Report { time, delay_frames, delay, redone }
@@ -284,7 +329,7 @@ fn duration_of(frames: Int, sample_rate: SampleRate) -> Duration? {
 
 // Renders again whatever is buffered between two times, and returns how many frames that was. It
 // works in place, so a stall right after a command finds the buffer as deep as it was.
-fn redo(edit output: Ring, plan: Timeline, volume: Volume, from: Int, to: Int) -> Int {
+fn redo(edit output: Ring, plan: Timeline, glide: Glide, from: Int, to: Int) -> Int {
   require from >= output.first_changeable()
   proved require plan.is_ready(output.first_changeable())
   claim result == max(min(to, old output.written) - from, 0)
@@ -295,43 +340,71 @@ fn redo(edit output: Ring, plan: Timeline, volume: Volume, from: Int, to: Int) -
     output.is_written_only_at(old output, from, from + result)
   }
 
-  claim every t in from..from + result { output.frame_at(t) == plan.frame_at(t).at_volume(volume) }
+  claim every t in from..from + result { output.frame_at(t) == glide.scaled(plan.frame_at(t), t) }
 
   end = min(to, output.written)
   if from >= end { return 0 }
-  render(edit output, plan, volume, from, end)
+  render(edit output, plan, glide, from, end)
 }
 
 // Writes the sound between two times, and returns how many frames that was.
-fn render(edit output: Ring, plan: Timeline, volume: Volume, from: Int, to: Int) -> Int {
+fn render(edit output: Ring, plan: Timeline, glide: Glide, from: Int, to: Int) -> Int {
   require output.first_changeable() <= from <= output.written, from <= to <= output.limit()
   proved require plan.is_ready(output.first_changeable())
   claim result == to - from and output.is_written_only_at(old output, from, to)
-  claim every t in from..to { output.frame_at(t) == plan.frame_at(t).at_volume(volume) }
+  claim every t in from..to { output.frame_at(t) == glide.scaled(plan.frame_at(t), t) }
 
   var time = from
   while time < to {
     invariant from <= time <= to and output.is_written_only_at(old output, from, time)
-    invariant every t in from..time { output.frame_at(t) == plan.frame_at(t).at_volume(volume) }
+    invariant every t in from..time { output.frame_at(t) == glide.scaled(plan.frame_at(t), t) }
     decreases to - time
 
-    // No track is queued to start after a gap that can still be changed, so silence is the end.
-    source = plan.frames_from(time) else break
-    count = min(source.size, to - time)
-    output.write(time, source[..count], volume)
-    time += count
+    if glide.has_arrived(time) and plan.frames_from(time) is some(source) {
+      count = min(source.size, to - time)
+      output.write(time, source[..count], glide.target)
+      time += count
+    } else if time < plan.music_end() {
+      count = min(block_size, to - time)
+      render_block(edit output, plan, glide, time, count)
+      time += count
+    } else {
+      break
+    }
   }
 
   output.write_silence(time, to)
   to - from
 }
 
+// Writes a few frames of a fade or a glide, where each needs its own arithmetic.
+fn render_block(edit output: Ring, plan: Timeline, glide: Glide, start: Size, count: Size) {
+  require output.first_changeable() <= start <= output.written
+  require count <= block_size, count <= output.limit() - start
+  claim output.is_written_only_at(old output, start, start + count)
+  claim every t in start..start + count { output.frame_at(t) == glide.scaled(plan.frame_at(t), t) }
+
+  var block = [silence; block_size]
+  plan.mix(start, edit block[..count])
+  glide.scale(start, edit block[..count])
+  output.write(start, block[..count], 100)
+}
+
 // The claims above are written in terms of these definitions, which are never compiled.
 
 // What the speaker will play at a time, if there's no further command and no dropout.
 pub spec fn Player.sound_at(self, time: Int) -> Frame {
-  if time < @ring.written { @ring.frame_at(time) } else { @source_at(time).at_volume(@volume) }
+  if time < @ring.written { @ring.frame_at(time) } else { @planned_at(time) }
 }
+
+// What would be rendered for a time now.
+pub spec fn Player.planned_at(self, time: Int) -> Frame { @glide.scaled(@source_at(time), time) }
+
+// The length of a fade, which is 1 if the setting is 0.
+pub spec fn Player.steps(self) -> Int { @glide.steps }
+
+// The volume times steps(), for a time from just before the first frame that can be changed.
+pub spec fn Player.level_at(self, time: Int) -> Int { @glide.level_at(time) }
 
 pub spec fn Player.depth(self) -> Int { @ring.depth() }
 
@@ -362,7 +435,7 @@ pub spec fn Player.is_unchanged_at(self, time: Int, before: Player) -> Bool {
 
 // Whether all that's still to be played is as it was before.
 pub spec fn Player.keeps_the_plan_of(self, before: Player) -> Bool {
-  @volume == before.volume
+  identical(@glide, before.glide)
     and @queued_count() == before.queued_count()
     and max(@timeline.end(), @ring.played) == max(before.timeline.end(), @ring.played)
     and every time: Int { time < @ring.played or @is_unchanged_at(time, before) }
@@ -382,9 +455,12 @@ pub spec fn Player.obeys(self, report: Report, before: Player) -> Bool {
         or @ring.frame_at(time) == before.ring.frame_at(time)
     })
     and every time: Int {
-      if time >= report.time { @sound_at(time) == @source_at(time).at_volume(@volume) }
+      if time >= report.time { @sound_at(time) == @planned_at(time) }
     }
 }
+
+// A level one frame later, on its way to another.
+pub spec fn step_toward(level: Int, goal: Int) -> Int { max(level - 100, min(goal, level + 100)) }
 
 // Whether a Duration is how long some frames take to play, rounded down to a microsecond.
 pub spec fn is_length_of(length: Duration, frames: Int, sample_rate: Int) -> Bool {
@@ -401,8 +477,9 @@ pub spec fn Player.rendered_since(self, before: Player) -> Int {
 pub spec fn Player.is_affected_at(self, time: Int, before: Player) -> Bool {
   match (@origin_at(time), before.origin_at(time)) {
     (none, none) => false
-    (some(now), some(was)) =>
-      now.number != was.number or now.position != was.position or @volume != before.volume
+    (some(now), some(was)) => now.number != was.number
+      or now.position != was.position
+      or @level_at(time) != before.level_at(time)
     else => true
   }
 }

@@ -16,6 +16,11 @@ pub fn time_after(time: Size, frames: Size) -> Size {
 // A percentage of the track's own amplitude. It can't amplify, so nothing ever clips.
 pub type Volume = Int where 0 <= it <= 100
 
+pub const max_fade = 1_000_000
+
+// The frames that a whole fade takes, from nothing to all or back. One step is a cut.
+pub type Steps = Int where 1 <= it <= max_fade
+
 // A volume in fixed point. Shifting keeps up with a plain copy, and dividing each sample by 100
 // takes three times as long.
 const gain_bits = 15
@@ -33,7 +38,23 @@ pub fn Frame.at_volume(self, volume: Volume) -> Frame {
   claim if volume == 100 { result == self }
   claim if volume == 0 or self == silence { result == silence }
 
-  gain = gain_of(volume)
+  @at_gain(gain_of(volume))
+}
+
+// Scales by a volume of level / steps. A whole volume sounds the same whether a glide rests on it
+// or passes through it, so a frame whose level stays the same never has to be redone.
+internal fn Frame.at_level(self, level: Int, steps: Steps) -> Frame {
+  require 0 <= level <= 100 * steps
+  claim every volume: Volume {
+    if level == volume * steps { result == @at_volume(volume) }
+  }
+
+  claim if self == silence { result == silence }
+
+  @at_gain(i32((level * unit_gain / steps + 50) / 100))
+}
+
+fn Frame.at_gain(self, gain: Gain) -> Frame {
   Frame { left: scale_sample(@left, gain), right: scale_sample(@right, gain) }
 }
 

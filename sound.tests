@@ -18,3 +18,11 @@ test "a run is scaled as its frames are" (source: List<Frame>, volume: Volume) {
   copy_at_volume(source, volume, edit target)
   expect target == source.map(frame => frame.at_volume(volume))
 }
+
+test "a glide that passes through a whole volume sounds just like it" (
+  frame: Frame,
+  volume: Volume,
+  steps: Steps,
+) {
+  expect frame.at_level(volume * steps, steps) == frame.at_volume(volume)
+}

@@ -23,6 +23,9 @@ pub type Timeline { slots: List<Slot>, pub readonly next_number: Int }
 // `position`. Tracks are numbered from 0, in the order that they were queued.
 pub data Stretch { start: Int, end: Int, track_number: Int, position: Int }
 
+// The most frames that are mixed at once, since they have to fit on the stack.
+pub const block_size = 256
+
 // A skip took `removed` frames out of the music at a time.
 pub data Cut { time: Int, removed: Int }
 
@@ -144,6 +147,13 @@ pub fn Timeline.frames_from(self, time: Int) -> [Frame]? {
   slot = try @slots.get(@count_ended(time))
   if time < slot.start { return none }
   slot.track.frames[time - slot.start..slot.end - slot.start]
+}
+
+// Gives the music from a time on, at full volume.
+pub fn Timeline.mix(self, start: Size, edit out: [Frame]) {
+  claim every i in 0..out.size { out[i] == @frame_at(start + i) }
+
+  for i in 0..out.size { out[i] = @frames_from(start + i)?.first() else silence }
 }
 
 // Lists the music between two times. Whatever it leaves out is silence.

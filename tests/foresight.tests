@@ -18,39 +18,77 @@ fn Song.beats(self) -> List<Int> {
 }
 
 data Queued { song: Song, from: Int, cut_at: Int? = none }
-data Origin { number: Int, position: Int, volume: Int }
+data Origin { number: Int, position: Int }
 
 // Levels are multiples of 100, so that every percentage of one is exact.
 fn Origin.frame(self) -> Frame {
   level = (@number * 17 + @position) % 327 + 1
-  Frame { left: i16(level * @volume), right: i16((level - 328) * @volume) }
+  Frame { left: i16(level * 100), right: i16((level - 328) * 100) }
 }
 
-// Everything that's known in advance.
-data Script { queue: List<Queued> = [], volumes: List<(Int, Int)> = [] }
+data VolumeChange { time: Int, volume: Int, is_at_once: Bool }
 
-// Where each frame comes from, until the music is over and at least as far as `until`.
-fn Script.origins(self, until: Int) -> List<Origin?> {
-  var origins = List<Origin?>(), number = 0, position = 0
-  while origins.size <= until or number < @queue.size {
-    time = origins.size
-    if number == @queue.size or time < @queue[number].from {
-      origins.push(none)
-    } else if position > @queue[number].song.last_frame or @queue[number].cut_at == time {
+// The volume counts in points divided by the fade, so it's a whole number.
+data Instant { origin: Origin?, volume: Int, is_gliding: Bool }
+
+// Everything that's known in advance.
+data Script { fade: Int, queue: List<Queued> = [], volumes: List<VolumeChange> = [] }
+
+// What each frame is made of, until the music is over and at least as far as `until`.
+fn Script.instants(self, until: Int) -> List<Instant> {
+  var instants = List<Instant>(), number = 0, position = 0
+  var volume = 100 * @fade, target = volume
+  while instants.size <= until or number < @queue.size {
+    time = instants.size
+    while number < @queue.size
+        and time >= @queue[number].from
+        and (position > @queue[number].song.last_frame or @queue[number].cut_at == time) {
       (number, position) = (number + 1, 0)
-    } else {
-      volume = @volumes.last_where(change => change.0 <= time)?.1 else 100
-      origins.push(Origin { number, position, volume })
+    }
+
+    var origin: Origin? = none
+    if number < @queue.size and time >= @queue[number].from {
+      origin = Origin { number, position }
       position += 1
     }
+
+    for change in @volumes {
+      if change.time != time { continue }
+      target = change.volume * @fade
+      if change.is_at_once { volume = target }
+    }
+
+    volume += (target - volume).clamp(-100, 100)
+    instants.push(Instant { origin, volume, is_gliding: volume != target })
   }
 
-  origins + [none]
+  instants
+}
+
+// A sample is exact outside glides, and within two steps otherwise.
+fn Script.check_sound(self, frame: Frame, instant: Instant) {
+  source = instant.origin?.frame() else rewind.silence
+  scale = 100 * @fade
+  tolerance = if instant.is_gliding { 2 * scale } else { 0 }
+  expect (Int(frame.left) * scale - Int(source.left) * instant.volume).abs() <= tolerance
+  expect (Int(frame.right) * scale - Int(source.right) * instant.volume).abs() <= tolerance
+}
+
+// Whether a command has affected a frame.
+fn Instant.differs_from(self, other: Instant) -> Bool {
+  @origin != other.origin or (@origin is not none and @volume != other.volume)
+}
+
+// However commands overlap, nothing moves by more than one step while a track sounds.
+fn check_smooth(earlier: Instant, later: Instant) {
+  if earlier.origin is some(origin) and later.origin?.number == origin.number {
+    expect (later.volume - earlier.volume).abs() <= 100
+  }
 }
 
 // Whether a skip may land on a frame. Silence is where the last track ends.
 fn Script.is_beat(self, origin: Origin?, rate: Int) -> Bool {
-  Origin { number, position, .. } = origin else return true
+  Origin { number, position } = origin else return true
   song = @queue[number].song
   var next = position
   while next <= song.last_frame and not song.has_beat_at(next) { next += 1 }
@@ -62,41 +100,47 @@ type Step = enqueue(Song) | set_volume(Volume) | skip | fill | play(Count)
 data Class {
   settings: Settings,
   player: Player,
-  script: Script = Script {},
+  script: Script,
   written: Int = 0,
   heard: List<Frame?> = [],  // A frame that was lost to a stall is none.
 }
 
-fn Class.origins(self) -> List<Origin?> { @script.origins(@written) }
+// It goes far enough for a glide to finish.
+fn Class.instants(self) -> List<Instant> { @script.instants(@written + @script.fade) }
 
 fn Class.run(edit self, step: Step) {
   now = @heard.size
   rate = @settings.sample_rate
   earliest = min(now + @settings.margin, @written)
-  before = @origins()
+  before = @instants()
 
   match step {
     :enqueue(song) => {
       number = @script.queue.size
-      frames = List.filled_by(
-        song.last_frame + 1,
-        position => Origin { number, position, volume: 100 }.frame(),
-      )
+      frames = List.filled_by(song.last_frame + 1, position => Origin { number, position }.frame())
 
       report = @player.enqueue(Track.new(rate, frames, song.beats()))
       @script.queue.push(Queued { song, from: earliest })
-      start = @origins().find_where(origin => origin?.number == number) else panic("it plays")
+      start =
+        @instants().find_where(instant => instant.origin?.number == number) else panic("it plays")
       @check(report, start, before)
     }
     :set_volume(volume) => {
       report = @player.set_volume(volume)
-      @script.volumes.push((earliest, volume))
-      @check(report, earliest, before)
+      var time = earliest
+      if volume != (@script.volumes.last()?.volume else 100) {
+        is_at_once = earliest == 0 or before[earliest].origin is none
+        @script.volumes.push(VolumeChange { time, volume, is_at_once })
+        after = @instants()
+        while not is_at_once and after[time].volume == before[time].volume { time += 1 }
+      }
+
+      @check(report, time, before)
     }
     :skip => {
-      var number = before[earliest]?.number else @script.queue.size, beat = earliest
+      var number = before[earliest].origin?.number else @script.queue.size, beat = earliest
       while @script.queue.get(number) is some(queued) and queued.cut_at is not none { number += 1 }
-      while not @script.is_beat(before[beat], rate) { beat += 1 }
+      while not @script.is_beat(before[beat].origin, rate) { beat += 1 }
       if number == @script.queue.size {
         expect @player.skip() fails rewind.NothingToSkip {}
       } else {
@@ -124,18 +168,19 @@ fn Class.run(edit self, step: Step) {
 }
 
 // A report has the command's true time, and counts just the buffered frames that it changed.
-fn Class.check(self, report: Report, time: Int, before: [Origin?]) {
-  after = @origins()
+fn Class.check(self, report: Report, time: Int, before: [Instant]) {
+  after = @instants()
   delay_frames = time - @heard.size
   delay = 1s * delay_frames / @settings.sample_rate
-  redone = List.filled_by(@written, t => before[t] != after[t]).count(is_changed => is_changed)
+  redone =
+    List.filled_by(@written, t => after[t].differs_from(before[t])).count(is_changed => is_changed)
   expect report == Report { time, delay_frames, delay, redone }
 }
 
 fn Class.check_buffer(self) {
   expect @player.now() == @heard.size and @player.buffered() == @written - @heard.size
 
-  origins = @origins()
+  instants = @instants()
   var listed = List<(Int, Int, Int)>(), expected = List<(Int, Int, Int)>()
   for stretch in @player.stretches() {
     for t in stretch.start..stretch.end {
@@ -144,44 +189,53 @@ fn Class.check_buffer(self) {
   }
 
   for t in @heard.size..@written {
-    if origins[t] is some(origin) { expected.push((t, origin.number, origin.position)) }
+    if instants[t].origin is some(origin) { expected.push((t, origin.number, origin.position)) }
   }
 
   expect listed == expected
 }
 
-fn check_class(sample_rate: Int, depth: Int, margin: Int, steps: [Step]) {
-  settings = Settings { sample_rate, depth, margin }
-  var class = Class { settings, player: Player(settings) }
+fn check_class(settings: Settings, steps: [Step]) {
+  script = Script { fade: max(settings.fade, 1) }
+  var class = Class { settings, player: Player(settings), script }
   for step in steps {
     class.run(step)
     class.check_buffer()
   }
 
   // Play on until every command has been heard.
-  while class.heard.size < class.script.origins(0).size {
+  while class.heard.size < class.script.instants(0).size {
     class.run(:fill)
-    class.run(:play(min(depth, 16)))
+    class.run(:play(min(settings.depth, 16)))
   }
 
-  origins = class.origins()
+  instants = class.instants()
   for time, heard in class.heard {
-    if heard is some(frame) {
-      expect frame == (origins[time].map(origin => origin.frame()) else Frame { left: 0, right: 0 })
-    }
+    if heard is some(frame) { class.script.check_sound(frame, instants[time]) }
+    check_smooth(instants[time], instants[time + 1])
+  }
+}
+
+// Runs a class at each rate with no optional settings, and again with them.
+fn check_classes(depth: Int, margin: Int, fade: Int, steps: [Step]) {
+  for sample_rate in rates {
+    check_class(Settings { sample_rate, depth, margin }, steps)
+    check_class(Settings { sample_rate, depth, margin, fade }, steps)
   }
 }
 
 test "any steps sound as if they were known in advance" (
   extra_depth: Count,
   margin: Count,
+  fade: Count,
   steps: List<Step>,
 ) {
-  for rate in rates { check_class(rate, extra_depth + 1, margin, steps) }
+  check_classes(extra_depth + 1, margin, fade, steps)
 }
 
 // Generated lists seldom keep music in the ring for long, and this mix of steps does.
 test "a busy class sounds as if it was known in advance" (seed: u32) {
+  set_time_limit(120s)
   var rng = random.new(seed), steps = List<Step>()
   for _ in 0..60 {
     beat_bits = u32(rng.below(1 << 17) & rng.below(1 << 17))
@@ -195,5 +249,5 @@ test "a busy class sounds as if it was known in advance" (seed: u32) {
   }
 
   (depth, margin) = (1 + rng.below(24), rng.below(5))
-  for rate in rates { check_class(rate, depth, margin, steps) }
+  check_classes(depth, margin, rng.below(25), steps)
 }

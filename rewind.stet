@@ -63,7 +63,7 @@ pub type Player {
   pub readonly volume: Volume = 100,  // The latest to be set, which a glide may not have reached.
   glide: Glide,
   ring: Ring,
-  timeline: Timeline = Timeline(),
+  timeline: Timeline,
 }
   // Beyond the margin, the ring never holds sound that a command has made stale.
   claim every time in @ring.first_changeable()..@ring.written {
@@ -120,10 +120,12 @@ pub fn Player.new(settings: Settings) -> Player {
   claim result.steps() == max(settings.fade, 1)
   claim never panics
 
+  steps = max(settings.fade, 1)
   Player {
     sample_rate: settings.sample_rate,
-    glide: Glide.at_rest(max(settings.fade, 1), 100),
+    glide: Glide.at_rest(steps, 100),
     ring: Ring.new(settings.depth, settings.margin),
+    timeline: Timeline(steps),
   }
 }
 
@@ -137,7 +139,7 @@ pub fn Player.buffered(self) -> Int {
   @ring.buffered()
 }
 
-// How many frames the speaker can play before the music runs out.
+// How many frames the speaker can play before the music runs out, counting any that's fading out.
 pub fn Player.remaining(self) -> Int {
   // The music lasts that long with no gap beyond the margin, and there's none afterward.
   claim result >= 0 and every time: Int {
@@ -152,7 +154,7 @@ pub fn Player.remaining(self) -> Int {
   max(@timeline.music_end() - @now(), 0)
 }
 
-// Says where the buffered music came from, in the order that it will play.
+// Says where the buffered music came from, in queue order. Stretches overlap in a mix.
 pub fn Player.stretches(self) -> List<Stretch> {
   claim @timeline.is_listed_by(result, @ring.played, @ring.written)
 
@@ -160,7 +162,7 @@ pub fn Player.stretches(self) -> List<Stretch> {
 }
 
 // Renders until the ring is full, with silence after the last track, and returns how many frames
-// it added. It also lets go of the tracks that have been played.
+// it added. It also lets go of the tracks that have been played, or have faded.
 pub fn Player.fill(edit self) -> ignorable Int {
   claim @now() == (old self).now() and @buffered() == (old @ring).depth()
   claim result == @buffered() - (old self).buffered() and result == @rendered_since(old self)
@@ -191,7 +193,7 @@ pub fn Player.play(edit self, edit out: [Frame]) -> Int {
 }
 
 // Adds a track to the end of the queue. The report says when it starts, unless a later skip brings
-// that forward.
+// that forward. It doesn't wait for tracks that are fading out.
 pub fn Player.enqueue(edit self, take next: Track) -> ignorable Report fails WrongSampleRate {
   spec before = old self
   spec frames = (old next).frames.value
@@ -274,7 +276,8 @@ pub fn Player.set_volume(edit self, volume: Volume) -> ignorable Report {
 
 // Moves to the next track on the first beat that can still be changed, or to silence if there's no
 // next track. If that beat is more than two seconds beyond the margin, it doesn't wait for it. Each
-// call skips one more track, even if the last skip hasn't been heard yet.
+// call skips one more track, even if the last skip hasn't been heard yet. A track that's ended
+// partway through fades out from that beat, while the rest of the queue fades in.
 pub fn Player.skip(edit self) -> ignorable Report fails NothingToSkip {
   spec before = old self
 

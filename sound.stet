@@ -58,6 +58,18 @@ fn Frame.at_gain(self, gain: Gain) -> Frame {
   Frame { left: scale_sample(@left, gain), right: scale_sample(@right, gain) }
 }
 
+// Adds up frames that have each been multiplied by a share, and so is `steps` times too loud. It's
+// only rounded once, however many tracks sound.
+pub data Blend { left: Int, right: Int }
+
+pub fn Blend.frame(self, steps: Steps) -> Frame {
+  require -32_768 * steps <= @left <= 32_767 * steps, -32_768 * steps <= @right <= 32_767 * steps
+
+  Frame { left: unblend(@left, steps), right: unblend(@right, steps) }
+}
+
+fn unblend(total: Int, steps: Steps) -> i16 { i16((total + steps / 2).floor_div(steps)) }
+
 // All the music that's rendered passes through this loop.
 pub simd fn copy_at_volume(source: [Frame], volume: Volume, edit target: [Frame]) {
   require source.size == target.size

@@ -1,13 +1,38 @@
 // Which part of which track belongs at each time. It records where the buffered sound came from
 // and plans what follows, so rendering can start again from any frame.
-import ./sound { Frame, silence, time_after }
+import ./sound { Blend, Frame, Steps, silence, time_after }
 import ./track { Track }
 
-// A track plays from its first frame at `start`, until just before `end`. A skip may bring the end
-// forward, as far as the start.
-type Slot { number: Int, track: Track, start: Size, end: Size, is_skipped: Bool = false }
+// A track has its turn from its first frame at `start`, until just before `end`. A skip may bring
+// the end forward, as far as the start, and the track then fades out from there.
+type Slot {
+  number: Int,
+  track: Track,
+  start: Size,
+  end: Size,
+  rise_start: Int,  // The last mix that began by `start`. The track's share rises from there.
+  is_skipped: Bool = false,
+}
 
-pub type Timeline { slots: List<Slot>, pub readonly next_number: Int }
+// A share is a count of steps, so a track that's heard alone and in full has `steps` of them.
+fn Slot.share_at(self, time: Int, steps: Steps) -> Int {
+  if not @start <= time < @stop(steps) { return 0 }
+  if time < @end { return min(time - @rise_start + 1, steps) }
+  min(@end - @rise_start, steps) - (time - @end + 1)
+}
+
+// The time from which the track is silent, because it has faded or its frames have run out.
+fn Slot.stop(self, steps: Steps) -> Int {
+  if @end == @start { return @end }
+  min(@end + min(@end - @rise_start, steps) - 1, @start + @track.frames.size)
+}
+
+pub type Timeline {
+  slots: List<Slot>,
+  pub readonly next_number: Int,
+  pub readonly steps: Steps,
+  pub readonly last_mix: Int,  // When the latest mix begins. At first it's a whole fade before 0.
+}
   claim every slot in @slots {
     0 <= slot.start <= slot.end <= slot.start + slot.track.frames.size
   }
@@ -17,7 +42,10 @@ pub type Timeline { slots: List<Slot>, pub readonly next_number: Int }
   claim every j in 0..@slots.size {
     every i in 0..j { @slots[i].end <= @slots[j].start }
   }
-  claim every i, slot in @slots { slot.number == @next_number - @slots.size + i }
+  claim every j in 0..@slots.size {
+    every i in 0..j { @slots[i].number < @slots[j].number }
+  }
+  claim every slot in @slots { slot.number < @next_number }
 
 // The output from `start` until just before `end` comes from one track, beginning at its frame
 // `position`. Tracks are numbered from 0, in the order that they were queued.
@@ -29,9 +57,11 @@ pub const block_size = 256
 // A skip took `removed` frames out of the music at a time.
 pub data Cut { time: Int, removed: Int }
 
-pub fn Timeline.new() -> Timeline { Timeline { slots: [], next_number: 0 } }
+pub fn Timeline.new(steps: Steps) -> Timeline {
+  Timeline { slots: [], next_number: 0, steps, last_mix: -steps }
+}
 
-// Where the last track ends, even if a skip has left it no frames.
+// Where the last track's turn ends, even if a skip has left it no frames.
 pub fn Timeline.end(self) -> Int {
   claim every slot in @slots { slot.end <= result }
   claim result == 0 or any slot in @slots { slot.end == result }
@@ -39,13 +69,18 @@ pub fn Timeline.end(self) -> Int {
   @slots.last()?.end else 0
 }
 
-// The time from which there is only silence. It's before `end` if a track was queued into silence,
-// and then skipped before it started.
+// The time from which there is only silence. It's after `end` if a track is still fading out then,
+// and before it if a track was queued into silence, and then skipped before it started.
 pub fn Timeline.music_end(self) -> Int {
-  claim result == 0 or @has_music_at(result - 1)
-  claim every time: Int { time < result or not @has_music_at(time) }
+  claim result == 0 or @has_sound_at(result - 1)
+  claim every time: Int { time < result or not @has_sound_at(time) }
 
-  @slots.last_where(slot => slot.start < slot.end)?.end else 0
+  var end = @slots.last_where(slot => slot.start < slot.end)?.end else 0
+  for slot in @slots[..@count_ended(@last_mix)] {
+    if slot.start < slot.end { end = max(end, slot.stop(@steps)) }
+  }
+
+  end
 }
 
 // Adds a track after the others, but not before `earliest`, and returns when it starts.
@@ -65,13 +100,14 @@ pub fn Timeline.append(edit self, take track: Track, earliest: Size) -> Size {
 
   start = max(@end(), earliest)
   end = time_after(start, track.frames.size)
-  @slots.push(Slot { number: @next_number, track, start, end })
+  @slots.push(Slot { number: @next_number, track, start, end, rise_start: @last_mix })
   @next_number += 1
   start
 }
 
 // Ends the current track on its first beat from `earliest` on, and brings the others forward. If a
 // skip is already waiting for that beat, this one drops the track that would have started there.
+// A beat that's partway through the track makes a mix.
 pub fn Timeline.skip(edit self, earliest: Size) -> Cut? {
   spec before = old self
 
@@ -107,10 +143,12 @@ pub fn Timeline.skip(edit self, earliest: Size) -> Cut? {
   removed = skipped.end - beat
   skipped.end = beat
   skipped.is_skipped = true
+  if skipped.start < beat and removed > 0 { @last_mix = beat }
 
   for edit later in @slots[index + 1..] {
     later.start -= removed
     later.end -= removed
+    later.rise_start = @last_mix
   }
 
   // The next track began where the skipped one used to end, so now it begins on the beat.
@@ -137,23 +175,43 @@ pub fn Timeline.skip(edit self, earliest: Size) -> Cut? {
   Cut { time: beat, removed }
 }
 
-// Returns the frames from a time to the end of the track that's playing then, if there is one.
+// Returns the frames from a time to the end of a track's turn, if it's heard alone and in full.
 pub fn Timeline.frames_from(self, time: Int) -> [Frame]? {
-  claim (result is not none) == @has_music_at(time)
   claim if result is some(frames) {
     frames.size > 0 and every t in time..time + frames.size { frames[t - time] == @frame_at(t) }
   }
 
   slot = try @slots.get(@count_ended(time))
-  if time < slot.start { return none }
+  if slot.share_at(time, @steps) < @steps { return none }
   slot.track.frames[time - slot.start..slot.end - slot.start]
 }
 
-// Gives the music from a time on, at full volume.
+// Gives the music from a time on, with each track at its share, and at full volume.
 pub fn Timeline.mix(self, start: Size, edit out: [Frame]) {
+  require out.size <= block_size
   claim every i in 0..out.size { out[i] == @frame_at(start + i) }
 
-  for i in 0..out.size { out[i] = @frames_from(start + i)?.first() else silence }
+  // Only a track whose turn ended by the last mix may be fading out. The queue may be long, so
+  // the others are left out unless their turn is in this block.
+  fading = @count_ended(@last_mix)
+  first = max(fading, @count_ended(start))
+  last = max(first, @slots.partition_point(slot => slot.start < start + out.size))
+
+  var blends = [Blend { left: 0, right: 0 }; block_size]
+  @add_tracks(0, fading, start, edit blends[..out.size])
+  @add_tracks(first, last, start, edit blends[..out.size])
+  for i in 0..out.size { out[i] = blends[i].frame(@steps) }
+}
+
+fn Timeline.add_tracks(self, first: Int, last: Int, start: Size, edit blends: [Blend]) {
+  for slot in @slots[first..last] {
+    for time in max(slot.start, start)..min(slot.stop(@steps), start + blends.size) {
+      frame = slot.track.frames[time - slot.start]
+      share = slot.share_at(time, @steps)
+      blends[time - start].left += frame.left * share
+      blends[time - start].right += frame.right * share
+    }
+  }
 }
 
 // Lists the music between two times. Whatever it leaves out is silence.
@@ -162,13 +220,13 @@ pub fn Timeline.stretches(self, from: Int, to: Int) -> List<Stretch> {
 
   @slots.filter_map(slot => {
     start = max(slot.start, from)
-    end = min(slot.end, to)
+    end = min(slot.stop(@steps), to)
     if start >= end { return none }
     Stretch { start, end, track_number: slot.number, position: start - slot.start }
   })
 }
 
-// Lets go of the tracks that have ended by a time.
+// Lets go of the tracks that have stopped sounding by a time.
 pub fn Timeline.forget_before(edit self, time: Int) {
   claim every t: Int {
     t < time or identical(@origin_at(t), (old self).origin_at(t))
@@ -182,9 +240,13 @@ pub fn Timeline.forget_before(edit self, time: Int) {
 
   claim every t: Int { t < time or @track_to_skip(t) == (old self).track_to_skip(t) }
 
-  @slots.remove_range(0, @count_ended(time))
+  // A track may finish fading before one that was skipped earlier.
+  if @slots[..@count_ended(time)].any(slot => slot.stop(@steps) <= time) {
+    @slots.retain(slot => slot.stop(@steps) > time)
+  }
 }
 
+// How many tracks' turns have ended by a time.
 fn Timeline.count_ended(self, time: Int) -> Int { @slots.partition_point(slot => slot.end <= time) }
 
 spec fn Slot.covers(self, time: Int) -> Bool { @start <= time < @end }
@@ -193,8 +255,12 @@ pub spec fn Timeline.has_music_at(self, time: Int) -> Bool {
   any slot in @slots { slot.covers(time) }
 }
 
+pub spec fn Timeline.has_sound_at(self, time: Int) -> Bool {
+  any slot in @slots { slot.share_at(time, @steps) > 0 }
+}
+
 pub spec fn Timeline.holds_nothing_ended_by(self, time: Int) -> Bool {
-  every slot in @slots { slot.end > time }
+  every slot in @slots { slot.stop(@steps) > time }
 }
 
 pub spec fn Timeline.is_all_at(self, sample_rate: Int) -> Bool {

@@ -2,7 +2,7 @@ import ./helpers { frames_of, ramp }
 
 // Two tracks back to back from 2 to 7, and a third from 9 to 11.
 fn three_tracks() -> Timeline {
-  var timeline = Timeline()
+  var timeline = Timeline(1)
   expect timeline.append(ramp(10, 3), 2) == 2
   expect timeline.append(ramp(20, 2), 3) == 5
   expect timeline.append(ramp(30, 2), 9) == 9
@@ -31,4 +31,14 @@ test "only the tracks that have ended are forgotten" {
   expect timeline.slots.map(slot => slot.number) == [1, 2]
   timeline.forget_before(7)
   expect timeline.slots.map(slot => slot.number) == [2]
+}
+
+test "a track is forgotten once it has faded, even if an earlier one is still fading" {
+  var timeline = Timeline(10)
+  for _ in 0..3 { _ = timeline.append(ramp(10, 50), 0) }
+  expect timeline.skip(20)?.time == 20 and timeline.skip(23)?.time == 23
+
+  (time, held) = each((24, [0, 1, 2][..]), (25, [0, 2][..]), (28, [0, 2][..]), (29, [2][..]))
+  timeline.forget_before(time)
+  expect timeline.slots.map(slot => slot.number) == held
 }

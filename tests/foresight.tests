@@ -28,28 +28,50 @@ fn Origin.frame(self) -> Frame {
 
 data VolumeChange { time: Int, volume: Int, is_at_once: Bool }
 
-// The volume counts in points divided by the fade, so it's a whole number.
-data Instant { origin: Origin?, volume: Int, is_gliding: Bool }
+data Voice { origin: Origin, share: Int }
+
+// The volume and the shares are multiplied by the fade, so that they're whole numbers.
+data Instant {
+  origin: Origin?,      // The track whose turn it is.
+  voices: List<Voice>,  // Every track that sounds, in queue order.
+  volume: Int,
+  is_gliding: Bool,
+}
 
 // Everything that's known in advance.
 data Script { fade: Int, queue: List<Queued> = [], volumes: List<VolumeChange> = [] }
 
+fn Script.has_frame(self, origin: Origin) -> Bool {
+  origin.position <= @queue[origin.number].song.last_frame
+}
+
 // What each frame is made of, until the music is over and at least as far as `until`.
 fn Script.instants(self, until: Int) -> List<Instant> {
-  var instants = List<Instant>(), number = 0, position = 0
-  var volume = 100 * @fade, target = volume
-  while instants.size <= until or number < @queue.size {
+  var instants = List<Instant>(), number = 0, position = 0, has_started = false
+  var volume = 100 * @fade, target = volume, rise = @fade, fading = List<Voice>()
+  while instants.size <= until or number < @queue.size or not fading.is_empty() {
     time = instants.size
-    while number < @queue.size
-        and time >= @queue[number].from
-        and (position > @queue[number].song.last_frame or @queue[number].cut_at == time) {
-      (number, position) = (number + 1, 0)
+    while @queue.get(number) is some(queued) and time >= queued.from {
+      is_over = not @has_frame(Origin { number, position })
+      if not is_over and queued.cut_at != time { break }
+      if has_started and not is_over {
+        fading.push(Voice { origin: Origin { number, position }, share: rise })
+        rise = 0
+      }
+
+      (number, position, has_started) = (number + 1, 0, false)
     }
 
-    var origin: Origin? = none
+    rise = min(rise + 1, @fade)
+    for edit voice in fading { voice.share -= 1 }
+    fading.retain(voice => voice.share > 0 and @has_frame(voice.origin))
+    var voices = copy fading, origin: Origin? = none
+    for edit voice in fading { voice.origin.position += 1 }
+
     if number < @queue.size and time >= @queue[number].from {
       origin = Origin { number, position }
-      position += 1
+      voices.push(Voice { origin: Origin { number, position }, share: rise })
+      (position, has_started) = (position + 1, true)
     }
 
     for change in @volumes {
@@ -59,30 +81,34 @@ fn Script.instants(self, until: Int) -> List<Instant> {
     }
 
     volume += (target - volume).clamp(-100, 100)
-    instants.push(Instant { origin, volume, is_gliding: volume != target })
+    instants.push(Instant { origin, voices, volume, is_gliding: volume != target })
   }
 
   instants
 }
 
-// A sample is exact outside glides, and within two steps otherwise.
+// A sample is exact outside fades and glides, and within two steps otherwise.
 fn Script.check_sound(self, frame: Frame, instant: Instant) {
-  source = instant.origin?.frame() else rewind.silence
-  scale = 100 * @fade
-  tolerance = if instant.is_gliding { 2 * scale } else { 0 }
-  expect (Int(frame.left) * scale - Int(source.left) * instant.volume).abs() <= tolerance
-  expect (Int(frame.right) * scale - Int(source.right) * instant.volume).abs() <= tolerance
+  left = instant.voices.sum(voice => voice.origin.frame().left * voice.share)
+  right = instant.voices.sum(voice => voice.origin.frame().right * voice.share)
+  scale = 100 * @fade * @fade
+  is_fading = instant.voices.any(voice => voice.share < @fade)
+  tolerance = if is_fading or instant.is_gliding { 2 * scale } else { 0 }
+  expect (frame.left * scale - left * instant.volume).abs() <= tolerance
+  expect (frame.right * scale - right * instant.volume).abs() <= tolerance
+  expect instant.voices.sum(voice => voice.share) <= @fade
 }
 
 // Whether a command has affected a frame.
 fn Instant.differs_from(self, other: Instant) -> Bool {
-  @origin != other.origin or (@origin is not none and @volume != other.volume)
+  @voices != other.voices or (not @voices.is_empty() and @volume != other.volume)
 }
 
 // However commands overlap, nothing moves by more than one step while a track sounds.
 fn check_smooth(earlier: Instant, later: Instant) {
-  if earlier.origin is some(origin) and later.origin?.number == origin.number {
-    expect (later.volume - earlier.volume).abs() <= 100
+  for was in earlier.voices {
+    now = later.voices.first_where(voice => voice.origin.number == was.origin.number) else continue
+    expect (now.share - was.share).abs() <= 1 and (later.volume - earlier.volume).abs() <= 100
   }
 }
 
@@ -129,7 +155,7 @@ fn Class.run(edit self, step: Step) {
       report = @player.set_volume(volume)
       var time = earliest
       if volume != (@script.volumes.last()?.volume else 100) {
-        is_at_once = earliest == 0 or before[earliest].origin is none
+        is_at_once = earliest == 0 or before[earliest].voices.is_empty()
         @script.volumes.push(VolumeChange { time, volume, is_at_once })
         after = @instants()
         while not is_at_once and after[time].volume == before[time].volume { time += 1 }
@@ -189,10 +215,15 @@ fn Class.check_buffer(self) {
   }
 
   for t in @heard.size..@written {
-    if instants[t].origin is some(origin) { expected.push((t, origin.number, origin.position)) }
+    for voice in instants[t].voices {
+      expected.push((t, voice.origin.number, voice.origin.position))
+    }
   }
 
-  expect listed == expected
+  expect listed == expected.sorted_by(entry => entry.1)
+
+  music_end = (instants.find_last_where(instant => not instant.voices.is_empty()) else -1) + 1
+  expect @player.remaining() == max(music_end - @heard.size, 0)
 }
 
 fn check_class(settings: Settings, steps: [Step]) {

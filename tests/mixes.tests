@@ -1,5 +1,5 @@
 // Glides, fades and matched beats, in tracks whose samples are all alike. A frame is a millisecond.
-import rewind { Fade, Frame, Player, Report, Settings, Track }
+import rewind { Fade, Frame, Player, Report, Settings, Stretch, Track }
 
 const rate = 1000
 
@@ -12,6 +12,8 @@ fn beats_from(first: Int, period: Int, length: Int = 5000) -> List<Int> {
 }
 
 fn track_a() -> Track { level_track(10_000, beats_from(0, 500)) }
+fn track_b() -> Track { level_track(-10_000, beats_from(140, 400)) }
+fn track_c() -> Track { level_track(20_000, beats_from(60, 500)) }
 
 // A player that has its tracks, and hasn't been filled.
 fn queued(tracks: [Track], fade: Fade = 100) -> Player {
@@ -56,6 +58,10 @@ fn samples(take player: Player, times: [Int]) -> List<Int> {
 }
 
 fn timing(report: Report) -> (Int, Int) { (report.time, report.redone) }
+
+fn stretch(track_number: Int, start: Int, end: Int, position: Int) -> Stretch {
+  Stretch { start, end, track_number, position }
+}
 
 test "the volume glides a step each frame, and stays where it arrives" {
   var player = playing([track_a()])
@@ -109,4 +115,98 @@ test "a glide runs on through a dropout" {
   player.set_volume(0)
   expect player.play(edit out) == 1019
   expect samples(player, [2119]) == [8000]
+}
+
+test "a skipped track fades out while the next fades in" {
+  var player = playing([track_a(), track_b()])
+  expect timing(player.skip()) == (500, 600)
+  expect samples(player, [499, 500, 549, 599]) == [10_000, 9800, 0, -10_000]
+  expect player.stretches() == [stretch(0, 100, 599, 100), stretch(1, 500, 1100, 0)]
+  expect player.remaining() == 5400
+}
+
+test "a track that a second press drops is never heard" {
+  var player = playing([track_a(), track_b(), track_c()])
+  expect timing(player.skip()) == (500, 600) and timing(player.skip()) == (500, 600)
+  expect samples(player, [500, 549, 599]) == [10_100, 15_000, 20_000]
+  expect player.stretches() == [stretch(0, 100, 599, 100), stretch(2, 500, 1100, 0)]
+}
+
+test "a track that's skipped as it rises fades from the share that it had" {
+  var player = playing([track_a(), level_track(10_000, []), track_c()])
+  player.skip()
+  play_until(edit player, 510)
+  expect timing(player.skip()) == (530, 980)
+  expect samples(player, [529, 530, 559, 599, 629]) == [10_000, 10_000, 10_000, 14_000, 20_000]
+  expect player.stretches()
+    == [stretch(0, 510, 599, 510), stretch(1, 510, 559, 10), stretch(2, 530, 1510, 0)]
+}
+
+test "the last track fades to silence, and one that's queued later doesn't wait for it" {
+  var player = playing([track_a()])
+  expect timing(player.skip()) == (500, 600)
+  expect samples(player, [549, 598, 599]) == [5000, 100, 0]
+  expect player.remaining() == 499
+  expect player.skip() fails rewind.NothingToSkip {}
+
+  expect timing(player.enqueue(track_b())) == (500, 600)
+  expect samples(player, [499, 500, 549, 599]) == [10_000, 9800, 0, -10_000]
+  expect player.stretches() == [stretch(0, 100, 599, 100), stretch(1, 500, 1100, 0)]
+}
+
+fn short_a() -> Track { level_track(10_000, [0, 500], length: 540) }
+
+test "a fade stops when the track's frames run out, and the rise goes on" {
+  var player = playing([short_a(), track_b()])
+  expect player.skip().time == 500
+  expect samples(player, [539, 540, 599]) == [2000, -4100, -10_000]
+}
+
+test "a skip that lands on a track's end makes no mix" {
+  var player = queued([short_a(), track_b()])
+  play_until(edit player, 490)
+  expect timing(player.skip()) == (540, 0)
+  expect player.stretches() == [stretch(0, 490, 540, 490), stretch(1, 540, 1490, 0)]
+  expect samples(player, [539, 540]) == [10_000, -10_000]
+}
+
+test "the rise carries on from one track to the next" {
+  var player = playing([track_a(), level_track(-10_000, [], length: 30), track_c()])
+  player.skip()
+  expect samples(player, [529, 530, 599]) == [4000, 13_100, 20_000]
+}
+
+test "a track that's queued during a fade joins the rise where it has got to" {
+  var player = playing([track_a()])
+  player.skip()
+  play_until(edit player, 510)
+  expect timing(player.enqueue(track_b())) == (530, 980)
+  expect player.stretches() == [stretch(0, 510, 599, 510), stretch(1, 530, 1510, 0)]
+  expect samples(player, [529, 530, 599]) == [7000, 3800, -10_000]
+}
+
+test "the volume glides under a track that's only fading out" {
+  var player = playing([track_a()])
+  player.skip()
+  play_until(edit player, 510)
+  expect timing(player.set_volume(0)) == (530, 69)
+  expect samples(player, [529, 530, 579]) == [7000, 6831, 1000]
+}
+
+test "a mix runs on through a dropout" {
+  var player = playing([track_a(), track_b()], fade: 2000), out = List.filled(1399, rewind.silence)
+  player.skip()
+  expect player.play(edit out) == 399
+  expect samples(player, [1499, 1999]) == [0, -5000]
+}
+
+test "a mix of the loudest samples doesn't clip" {
+  level: i16 = each(32_767, -32_767)
+  var player = playing(List.filled(4, level_track(level, [])))
+  for time in [100, 150, 175] {
+    play_until(edit player, time)
+    player.skip()
+  }
+
+  expect hear(edit player, 1000).all(frame => Int(frame.left) * Int(level) > 0)
 }

@@ -29,9 +29,10 @@ pub type Fade = Int where 0 <= it <= sound.max_fade
 
 pub data Settings {
   sample_rate: SampleRate,
-  depth: Depth,    // The frames that the ring holds, which is the longest stall that it can hide.
-  margin: Size,    // The frames just ahead of the speaker that are never rewritten.
+  depth: Depth,  // The frames that the ring holds, which is the longest stall that it can hide.
+  margin: Size,  // The frames just ahead of the speaker that are never rewritten.
   fade: Fade = 0,  // The frames that a whole fade or glide takes. 0 acts as 1, which is a cut.
+  match_beats: Bool = false,  // Whether a track that starts a mix enters at its first beat.
 }
 
 // What a command did.
@@ -125,7 +126,7 @@ pub fn Player.new(settings: Settings) -> Player {
     sample_rate: settings.sample_rate,
     glide: Glide.at_rest(steps, 100),
     ring: Ring.new(settings.depth, settings.margin),
-    timeline: Timeline(steps),
+    timeline: Timeline(steps, settings.match_beats),
   }
 }
 

@@ -3,16 +3,22 @@
 import ./sound { Blend, Frame, Steps, silence, time_after }
 import ./track { Track }
 
-// A track has its turn from its first frame at `start`, until just before `end`. A skip may bring
-// the end forward, as far as the start, and the track then fades out from there.
+// A track has its turn from `start` until just before `end`. A skip may bring the end forward, as
+// far as the start, and the track then fades out from there.
 type Slot {
   number: Int,
   track: Track,
   start: Size,
   end: Size,
+  entry: Size,      // The position that it plays at `start`.
   rise_start: Int,  // The last mix that began by `start`. The track's share rises from there.
   is_skipped: Bool = false,
 }
+
+fn Slot.position_at(self, time: Int) -> Int { @entry + (time - @start) }
+
+// The time at which the track's frames run out.
+fn Slot.limit(self) -> Int { @start + (@track.frames.size - @entry) }
 
 // A share is a count of steps, so a track that's heard alone and in full has `steps` of them.
 fn Slot.share_at(self, time: Int, steps: Steps) -> Int {
@@ -24,21 +30,18 @@ fn Slot.share_at(self, time: Int, steps: Steps) -> Int {
 // The time from which the track is silent, because it has faded or its frames have run out.
 fn Slot.stop(self, steps: Steps) -> Int {
   if @end == @start { return @end }
-  min(@end + min(@end - @rise_start, steps) - 1, @start + @track.frames.size)
+  min(@end + min(@end - @rise_start, steps) - 1, @limit())
 }
 
 pub type Timeline {
   slots: List<Slot>,
   pub readonly next_number: Int,
   pub readonly steps: Steps,
+  pub readonly match_beats: Bool,
   pub readonly last_mix: Int,  // When the latest mix begins. At first it's a whole fade before 0.
 }
-  claim every slot in @slots {
-    0 <= slot.start <= slot.end <= slot.start + slot.track.frames.size
-  }
-  claim every slot in @slots {
-    slot.is_skipped or slot.end == slot.start + slot.track.frames.size
-  }
+  claim every slot in @slots { 0 <= slot.start <= slot.end <= slot.limit() }
+  claim every slot in @slots { slot.is_skipped or slot.end == slot.limit() }
   claim every j in 0..@slots.size {
     every i in 0..j { @slots[i].end <= @slots[j].start }
   }
@@ -57,8 +60,8 @@ pub const block_size = 256
 // A skip took `removed` frames out of the music at a time.
 pub data Cut { time: Int, removed: Int }
 
-pub fn Timeline.new(steps: Steps) -> Timeline {
-  Timeline { slots: [], next_number: 0, steps, last_mix: -steps }
+pub fn Timeline.new(steps: Steps, match_beats: Bool) -> Timeline {
+  Timeline { slots: [], next_number: 0, steps, match_beats, last_mix: -steps }
 }
 
 // Where the last track's turn ends, even if a skip has left it no frames.
@@ -99,8 +102,9 @@ pub fn Timeline.append(edit self, take track: Track, earliest: Size) -> Size {
   claim @track_to_skip(earliest) == (old self).track_to_skip(earliest)
 
   start = max(@end(), earliest)
-  end = time_after(start, track.frames.size)
-  @slots.push(Slot { number: @next_number, track, start, end, rise_start: @last_mix })
+  entry = if @match_beats and start == @last_mix { track.lead_in() } else { 0 }
+  end = time_after(start, track.frames.size - entry)
+  @slots.push(Slot { number: @next_number, track, start, end, entry, rise_start: @last_mix })
   @next_number += 1
   start
 }
@@ -139,11 +143,19 @@ pub fn Timeline.skip(edit self, earliest: Size) -> Cut? {
 
   index = try @slots.find_where(slot => slot.end > earliest and not slot.is_skipped)
   edit skipped = @slots[index]
-  beat = skipped.start + skipped.track.next_beat(earliest - skipped.start)
-  removed = skipped.end - beat
+  from = max(earliest, skipped.start)
+  beat = from + (skipped.track.next_beat(skipped.position_at(from)) - skipped.position_at(from))
+  var removed = skipped.end - beat
+  if skipped.start < beat < skipped.end { @last_mix = beat }
   skipped.end = beat
   skipped.is_skipped = true
-  if skipped.start < beat and removed > 0 { @last_mix = beat }
+
+  // Leaving out the next track's lead-in is like skipping a little more.
+  if @match_beats and beat == @last_mix and edit @slots.get(index + 1) is some(next) {
+    next.entry = next.track.lead_in()
+    next.start += next.entry
+    removed += next.entry
+  }
 
   for edit later in @slots[index + 1..] {
     later.start -= removed
@@ -183,7 +195,7 @@ pub fn Timeline.frames_from(self, time: Int) -> [Frame]? {
 
   slot = try @slots.get(@count_ended(time))
   if slot.share_at(time, @steps) < @steps { return none }
-  slot.track.frames[time - slot.start..slot.end - slot.start]
+  slot.track.frames[slot.position_at(time)..slot.position_at(slot.end)]
 }
 
 // Gives the music from a time on, with each track at its share, and at full volume.
@@ -206,7 +218,7 @@ pub fn Timeline.mix(self, start: Size, edit out: [Frame]) {
 fn Timeline.add_tracks(self, first: Int, last: Int, start: Size, edit blends: [Blend]) {
   for slot in @slots[first..last] {
     for time in max(slot.start, start)..min(slot.stop(@steps), start + blends.size) {
-      frame = slot.track.frames[time - slot.start]
+      frame = slot.track.frames[slot.position_at(time)]
       share = slot.share_at(time, @steps)
       blends[time - start].left += frame.left * share
       blends[time - start].right += frame.right * share
@@ -222,7 +234,7 @@ pub fn Timeline.stretches(self, from: Int, to: Int) -> List<Stretch> {
     start = max(slot.start, from)
     end = min(slot.stop(@steps), to)
     if start >= end { return none }
-    Stretch { start, end, track_number: slot.number, position: start - slot.start }
+    Stretch { start, end, track_number: slot.number, position: slot.position_at(start) }
   })
 }
 
@@ -275,7 +287,7 @@ pub spec data Origin { number: Int, track: Track, position: Int }
 pub spec fn Timeline.origin_at(self, time: Int) -> Origin? {
   index = try @slots.find_where(slot => slot.covers(time))
   slot = @slots[index]
-  Origin { number: slot.number, track: slot.track, position: time - slot.start }
+  Origin { number: slot.number, track: slot.track, position: slot.position_at(time) }
 }
 
 // The source frame that belongs at a time.
@@ -376,7 +388,7 @@ spec fn Timeline.has_no_gaps(self, earliest: Int) -> Bool {
 spec fn Timeline.skips_are_prompt(self, earliest: Int) -> Bool {
   every slot in @slots {
     every time in max(earliest, slot.start)..slot.end {
-      not (slot.is_skipped and slot.track.is_beat(time - slot.start))
+      not (slot.is_skipped and slot.track.is_beat(slot.position_at(time)))
     }
   }
 }

@@ -2,7 +2,7 @@ import ./helpers { frames_of, ramp }
 
 // Two tracks back to back from 2 to 7, and a third from 9 to 11.
 fn three_tracks() -> Timeline {
-  var timeline = Timeline(1)
+  var timeline = Timeline(1, match_beats: false)
   expect timeline.append(ramp(10, 3), 2) == 2
   expect timeline.append(ramp(20, 2), 3) == 5
   expect timeline.append(ramp(30, 2), 9) == 9
@@ -34,7 +34,7 @@ test "only the tracks that have ended are forgotten" {
 }
 
 test "a track is forgotten once it has faded, even if an earlier one is still fading" {
-  var timeline = Timeline(10)
+  var timeline = Timeline(10, match_beats: false)
   for _ in 0..3 { _ = timeline.append(ramp(10, 50), 0) }
   expect timeline.skip(20)?.time == 20 and timeline.skip(23)?.time == 23
 

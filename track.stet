@@ -118,6 +118,18 @@ pub fn Track.next_beat(self, position: Int) -> Int {
   if marked - position - @sample_rate > @sample_rate { position } else { marked }
 }
 
+// The frames before the first marked beat, which a matched mix leaves out. It's 0 if there's no
+// such beat in the first two seconds.
+internal fn Track.lead_in(self) -> Size {
+  claim result == match @beats.first() {
+    some(beat) if beat <= 2 * @sample_rate => beat
+    else => 0
+  }
+
+  beat = @beats.first() else return 0
+  if beat - @sample_rate > @sample_rate { 0 } else { beat }
+}
+
 spec fn are_in_order_inside(beats: [Int], length: Int) -> Bool {
   (every beat in beats { 0 <= beat < length })
     and every i in 1..beats.size { beats[i - 1] < beats[i] }

@@ -93,3 +93,7 @@ test "a refused track says why" {
   expect BadTrack.impossible_tempo.text()
     == "the tempo has to be above 0, and at most one beat for each frame"
 }
+
+test "a lead-in is counted at the largest sample rate, where doubling it would overflow" {
+  expect Track(Int.max_value(), quiet(3), [2]).lead_in() == 2
+}

@@ -39,7 +39,13 @@ data Instant {
 }
 
 // Everything that's known in advance.
-data Script { fade: Int, queue: List<Queued> = [], volumes: List<VolumeChange> = [] }
+data Script {
+  rate: Int,
+  fade: Int,
+  match_beats: Bool,
+  queue: List<Queued> = [],
+  volumes: List<VolumeChange> = [],
+}
 
 fn Script.has_frame(self, origin: Origin) -> Bool {
   origin.position <= @queue[origin.number].song.last_frame
@@ -51,12 +57,13 @@ fn Script.instants(self, until: Int) -> List<Instant> {
   var volume = 100 * @fade, target = volume, rise = @fade, fading = List<Voice>()
   while instants.size <= until or number < @queue.size or not fading.is_empty() {
     time = instants.size
+    var is_mix = false
     while @queue.get(number) is some(queued) and time >= queued.from {
       is_over = not @has_frame(Origin { number, position })
       if not is_over and queued.cut_at != time { break }
       if has_started and not is_over {
         fading.push(Voice { origin: Origin { number, position }, share: rise })
-        rise = 0
+        (rise, is_mix) = (0, true)
       }
 
       (number, position, has_started) = (number + 1, 0, false)
@@ -69,6 +76,10 @@ fn Script.instants(self, until: Int) -> List<Instant> {
     for edit voice in fading { voice.origin.position += 1 }
 
     if number < @queue.size and time >= @queue[number].from {
+      if is_mix and @match_beats {
+        position = @queue[number].song.beats().first_where(beat => beat <= 2 * @rate) else 0
+      }
+
       origin = Origin { number, position }
       voices.push(Voice { origin: Origin { number, position }, share: rise })
       (position, has_started) = (position + 1, true)
@@ -113,12 +124,12 @@ fn check_smooth(earlier: Instant, later: Instant) {
 }
 
 // Whether a skip may land on a frame. Silence is where the last track ends.
-fn Script.is_beat(self, origin: Origin?, rate: Int) -> Bool {
+fn Script.is_beat(self, origin: Origin?) -> Bool {
   Origin { number, position } = origin else return true
   song = @queue[number].song
   var next = position
   while next <= song.last_frame and not song.has_beat_at(next) { next += 1 }
-  position == 0 or next == position or next - position > 2 * rate or song.beats().is_empty()
+  position == 0 or next == position or next - position > 2 * @rate or song.beats().is_empty()
 }
 
 type Step = enqueue(Song) | set_volume(Volume) | skip | fill | play(Count)
@@ -166,7 +177,7 @@ fn Class.run(edit self, step: Step) {
     :skip => {
       var number = before[earliest].origin?.number else @script.queue.size, beat = earliest
       while @script.queue.get(number) is some(queued) and queued.cut_at is not none { number += 1 }
-      while not @script.is_beat(before[beat].origin, rate) { beat += 1 }
+      while not @script.is_beat(before[beat].origin) { beat += 1 }
       if number == @script.queue.size {
         expect @player.skip() fails rewind.NothingToSkip {}
       } else {
@@ -227,7 +238,12 @@ fn Class.check_buffer(self) {
 }
 
 fn check_class(settings: Settings, steps: [Step]) {
-  script = Script { fade: max(settings.fade, 1) }
+  script = Script {
+    rate: settings.sample_rate,
+    fade: max(settings.fade, 1),
+    match_beats: settings.match_beats,
+  }
+
   var class = Class { settings, player: Player(settings), script }
   for step in steps {
     class.run(step)
@@ -251,7 +267,9 @@ fn check_class(settings: Settings, steps: [Step]) {
 fn check_classes(depth: Int, margin: Int, fade: Int, steps: [Step]) {
   for sample_rate in rates {
     check_class(Settings { sample_rate, depth, margin }, steps)
-    check_class(Settings { sample_rate, depth, margin, fade }, steps)
+    for match_beats in [false, true] {
+      check_class(Settings { sample_rate, depth, margin, fade, match_beats }, steps)
+    }
   }
 }
 

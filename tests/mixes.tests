@@ -16,15 +16,15 @@ fn track_b() -> Track { level_track(-10_000, beats_from(140, 400)) }
 fn track_c() -> Track { level_track(20_000, beats_from(60, 500)) }
 
 // A player that has its tracks, and hasn't been filled.
-fn queued(tracks: [Track], fade: Fade = 100) -> Player {
-  var player = Player(Settings { sample_rate: rate, depth: 1000, margin: 20, fade })
+fn queued(tracks: [Track], fade: Fade = 100, match_beats: Bool = true) -> Player {
+  var player = Player(Settings { sample_rate: rate, depth: 1000, margin: 20, fade, match_beats })
   for next in tracks { player.enqueue(next) }
   player
 }
 
 // A full player whose speaker is at 100.
-fn playing(tracks: [Track], fade: Fade = 100) -> Player {
-  var player = queued(tracks, fade)
+fn playing(tracks: [Track], fade: Fade = 100, match_beats: Bool = true) -> Player {
+  var player = queued(tracks, fade, match_beats)
   play_until(edit player, 100)
   player
 }
@@ -121,15 +121,46 @@ test "a skipped track fades out while the next fades in" {
   var player = playing([track_a(), track_b()])
   expect timing(player.skip()) == (500, 600)
   expect samples(player, [499, 500, 549, 599]) == [10_000, 9800, 0, -10_000]
+  expect player.stretches() == [stretch(0, 100, 599, 100), stretch(1, 500, 1100, 140)]
+  expect player.remaining() == 5260
+}
+
+test "without Match beats, the next track enters at its first frame" {
+  var player = playing([track_a(), track_b()], match_beats: false)
+  expect timing(player.skip()) == (500, 600)
+  expect samples(player, [499, 500, 549, 599]) == [10_000, 9800, 0, -10_000]
   expect player.stretches() == [stretch(0, 100, 599, 100), stretch(1, 500, 1100, 0)]
   expect player.remaining() == 5400
+}
+
+test "beats are matched even with no fade" {
+  var player = playing([track_a(), track_b()], fade: each(0, 1))
+  player.skip()
+  expect player.stretches() == [stretch(0, 100, 500, 100), stretch(1, 500, 1100, 140)]
+  expect samples(player, [499, 500]) == [10_000, -10_000]
+}
+
+test "a lead-in is left out only if it's at most two seconds long" {
+  (beat, position, remaining) = each((2000, 2000, 3400), (2001, 0, 5400))
+  var player = playing([track_a(), level_track(-10_000, [beat])])
+  player.skip()
+  expect player.stretches()[1] == stretch(1, 500, 1100, position)
+  expect player.remaining() == remaining
+}
+
+test "a track that entered at its first beat is next skipped on one of its own" {
+  var player = playing([track_a(), track_b(), track_c()])
+  player.skip()
+  play_until(edit player, 510)
+  expect player.skip().time == 900
+  expect player.stretches()[1..] == [stretch(1, 510, 999, 150), stretch(2, 900, 1510, 60)]
 }
 
 test "a track that a second press drops is never heard" {
   var player = playing([track_a(), track_b(), track_c()])
   expect timing(player.skip()) == (500, 600) and timing(player.skip()) == (500, 600)
   expect samples(player, [500, 549, 599]) == [10_100, 15_000, 20_000]
-  expect player.stretches() == [stretch(0, 100, 599, 100), stretch(2, 500, 1100, 0)]
+  expect player.stretches() == [stretch(0, 100, 599, 100), stretch(2, 500, 1100, 60)]
 }
 
 test "a track that's skipped as it rises fades from the share that it had" {
@@ -139,7 +170,7 @@ test "a track that's skipped as it rises fades from the share that it had" {
   expect timing(player.skip()) == (530, 980)
   expect samples(player, [529, 530, 559, 599, 629]) == [10_000, 10_000, 10_000, 14_000, 20_000]
   expect player.stretches()
-    == [stretch(0, 510, 599, 510), stretch(1, 510, 559, 10), stretch(2, 530, 1510, 0)]
+    == [stretch(0, 510, 599, 510), stretch(1, 510, 559, 10), stretch(2, 530, 1510, 60)]
 }
 
 test "the last track fades to silence, and one that's queued later doesn't wait for it" {
@@ -151,7 +182,7 @@ test "the last track fades to silence, and one that's queued later doesn't wait 
 
   expect timing(player.enqueue(track_b())) == (500, 600)
   expect samples(player, [499, 500, 549, 599]) == [10_000, 9800, 0, -10_000]
-  expect player.stretches() == [stretch(0, 100, 599, 100), stretch(1, 500, 1100, 0)]
+  expect player.stretches() == [stretch(0, 100, 599, 100), stretch(1, 500, 1100, 140)]
 }
 
 fn short_a() -> Track { level_track(10_000, [0, 500], length: 540) }

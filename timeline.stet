@@ -252,9 +252,12 @@ pub fn Timeline.forget_before(edit self, time: Int) {
 
   claim every t: Int { t < time or @track_to_skip(t) == (old self).track_to_skip(t) }
 
-  // A track may finish fading before one that was skipped earlier.
-  if @slots[..@count_ended(time)].any(slot => slot.stop(@steps) <= time) {
-    @slots.retain(slot => slot.stop(@steps) > time)
+  // A track may finish fading before one that was skipped earlier, so this may take several runs.
+  var end = @count_ended(time)
+  while end > 0 {
+    sounding = @slots[..end].find_last_where(slot => slot.stop(@steps) > time) else -1
+    @slots.remove_range(sounding + 1, end)
+    end = sounding
   }
 }
 

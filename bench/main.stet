@@ -1,4 +1,5 @@
-// Times an hour's class at 48 kHz with ten seconds buffered, and a command every second.
+// Times an hour's class at 48 kHz with ten seconds buffered, and a command every second. It
+// runs once with no optional settings, and once with matched beats and a fade of two seconds.
 import rewind { Frame, Player, Settings, Track }
 
 const rate = 48_000
@@ -21,7 +22,14 @@ fn print_times(name: Str, take times: List<Duration>) {
 }
 
 fn main() {
-  var player = Player(Settings { sample_rate: rate, depth: 10 * rate, margin: 2 * block_size })
+  plain = Settings { sample_rate: rate, depth: 10 * rate, margin: 2 * block_size }
+  time_class(plain)
+  time_class(Settings { ..plain, fade: 2 * rate, match_beats: true })
+}
+
+fn time_class(settings: Settings) {
+  Console.print("With a fade of {settings.fade} frames:")
+  var player = Player(settings)
   for number in 0..21 { player.enqueue(song(number)) }
 
   var block = [rewind.silence; block_size], missing = 0

@@ -2,7 +2,7 @@
 import ./rewind { Frame, Player, Report, Track, Volume }
 
 // Two presses, with nothing played between them, land on the same beat. From there the class hears
-// the track after next from its start, or silence if there's no such track.
+// the track after next from where it enters, or silence if there's no such track.
 pub fn skip_twice(edit player: Player) -> (Report, Report) {
   spec first_number = (old player).track_to_skip()
 
@@ -10,7 +10,8 @@ pub fn skip_twice(edit player: Player) -> (Report, Report) {
   claim if succeeds { result.0.time == result.1.time }
   claim if succeeds {
     if player.origin_at(result.1.time) is some(origin) {
-      origin.number == first_number + 2 and origin.position == 0
+      origin.number == first_number + 2
+        and origin.position == player.entry_of(origin.track, result.1.time)
     } else {
       first_number + 2 == player.queued_count()
     }

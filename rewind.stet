@@ -10,9 +10,14 @@ must only panic explicitly
 
 import ./glide { Glide }
 import ./ring { Ring }
-import ./sound
-import ./timeline { Cut, Timeline, block_size, first_beat_is_near }
+import ./sound { blend_is_near, is_mixed }
+import ./timeline {
+  Cut, Timeline, block_size, first_beat_is_near, heard_in_full, risen, shares_fit,
+  silent_without_tracks,
+}
 import ./track
+
+part mix_rules
 
 pub type BadTrack = track.BadTrack
 pub type Frame = sound.Frame
@@ -20,6 +25,8 @@ pub type Origin = timeline.Origin
 pub type SampleRate = sound.SampleRate
 pub type Stretch = timeline.Stretch
 pub type Track = track.Track
+pub type Totals = timeline.Totals
+pub type Voice = timeline.Voice
 pub type Volume = sound.Volume
 
 pub const silence: Frame = sound.silence
@@ -79,6 +86,7 @@ pub type Player {
   }
 
   claim @timeline.is_ready(@ring.first_changeable())
+  claim @glide.steps == @timeline.steps
   claim @glide.target == @volume and @glide.start <= @ring.first_changeable()
 
   // The volume moves by 100 / steps() points a frame until it's at the latest value, and stays
@@ -88,6 +96,9 @@ pub type Player {
       @level_at(time) == step_toward(@level_at(time - 1), @volume * @steps())
     }
   }
+
+  // Nothing glides before the first frame.
+  claim @first_changeable() > 0 or @level_at(-1) == @volume * @steps()
 
   // Each track counts two seconds in frames just as the player does.
   claim @timeline.is_all_at(@sample_rate)
@@ -105,7 +116,7 @@ pub type Player {
   claim every pub method {
     @sample_rate == old @sample_rate
       and @ring.depth() == (old @ring).depth()
-      and @steps() == (old self).steps()
+      and @timeline.has_settings_of(old @timeline)
   }
 
   // Only a skip puts the track to skip ahead of the one that's due, and no call takes a skip back.
@@ -119,6 +130,8 @@ pub fn Player.new(settings: Settings) -> Player {
   claim result.sample_rate == settings.sample_rate and result.volume == 100
   claim result.ring.depth() == settings.depth and result.ring.margin == settings.margin
   claim result.steps() == max(settings.fade, 1)
+    and result.timeline.match_beats == settings.match_beats
+  claim result.last_mix() == -result.steps() and result.level_at(0) == 100 * result.steps()
   claim never panics
 
   steps = max(settings.fade, 1)
@@ -144,13 +157,13 @@ pub fn Player.buffered(self) -> Int {
 pub fn Player.remaining(self) -> Int {
   // The music lasts that long with no gap beyond the margin, and there's none afterward.
   claim result >= 0 and every time: Int {
-    if time >= @first_changeable() { (@origin_at(time) is not none) == (time < @now() + result) }
+    if time >= @first_changeable() { @has_sound_at(time) == (time < @now() + result) }
   }
 
-  claim every time: Int { time < @now() + result or @origin_at(time) is none }
+  claim every time: Int { time < @now() + result or not @has_sound_at(time) }
 
   // It ends on the last frame of music, so it's 0 as soon as there's none left to hear.
-  claim result == 0 or @origin_at(@now() + result - 1) is not none
+  claim result == 0 or @has_sound_at(@now() + result - 1)
 
   max(@timeline.music_end() - @now(), 0)
 }
@@ -197,31 +210,38 @@ pub fn Player.play(edit self, edit out: [Frame]) -> Int {
 // that forward. It doesn't wait for tracks that are fading out.
 pub fn Player.enqueue(edit self, take next: Track) -> ignorable Report fails WrongSampleRate {
   spec before = old self
-  spec frames = (old next).frames.value
 
   claim fails == ((old next).sample_rate != @sample_rate)
   claim if fails { identical(self, before) }
+
+  // It starts as soon as it's no other track's turn, and takes nothing from those that fade out.
   claim if succeeds {
-    result.time == max(before.now() + before.remaining(), before.first_changeable())
+    result.time >= before.first_changeable()
+      and before.origin_at(result.time) is none
+      and (every time in before.first_changeable()..result.time {
+        before.origin_at(time) is not none
+      })
       and @obeys(result, before)
       and identical(@glide, before.glide)
-      and @now() + @remaining() == result.time + frames.size
-      and every time in result.time..result.time + frames.size {
-        @source_at(time) == frames[time - result.time]
-      }
+      and @last_mix() == before.last_mix()
+      and @timeline.keeps_tracks_before(before.queued_count(), before.timeline)
   }
 
   claim if succeeds { @redid_just_the_affected(result, before) }
 
-  // The track takes the next number, and brings its own beats.
+  // The track takes the next number, and brings its own frames and beats.
   claim if succeeds {
+    entry = @entry_of(old next, result.time)
+    end = result.time + (old next).frames.size - entry
     @queued_count() == before.queued_count() + 1
-      and every time in result.time..result.time + frames.size {
+      and @now() + @remaining() == max(end, before.now() + before.remaining())
+      and @origin_at(end) is none
+      and every time in result.time..end {
         @origin_at(time) is some(origin)
           and origin.number == before.queued_count()
           and identical(origin.track, old next)
-          and origin.position == time - result.time
-          and @is_beat(time) == (old next).is_beat(time - result.time)
+          and origin.position == entry + time - result.time
+          and @is_beat(time) == (old next).is_beat(origin.position)
       }
   }
 
@@ -245,7 +265,7 @@ pub fn Player.set_volume(edit self, volume: Volume) -> ignorable Report {
   claim @volume == volume and identical(@timeline, before.timeline)
   claim if volume == before.volume {
     result.time == first and identical(self, before)
-  } else if first == 0 or before.origin_at(first) is none {
+  } else if first == 0 or not before.has_sound_at(first) {
     result.time == first and @level_at(first - 1) == volume * @steps()
   } else {
     result.time >= first
@@ -269,6 +289,12 @@ pub fn Player.set_volume(edit self, volume: Volume) -> ignorable Report {
   }
 
   time = if is_at_once { earliest } else { next.parts_from(@glide) }
+
+  prove every t in earliest..end { (next.level_at(t) == @glide.level_at(t)) == (t < time) }
+
+  prove every t in end..@ring.written { @timeline.frame_at(t) == silence } by {
+    silent_without_tracks(@timeline, t)
+  }
 
   @volume = volume
   @glide = next
@@ -304,6 +330,12 @@ pub fn Player.skip(edit self) -> ignorable Report fails NothingToSkip {
       and @track_to_skip() == before.track_to_skip() + 1
   }
 
+  // That track fades out if the skip lands partway through it, and earlier ones carry on fading.
+  claim if succeeds {
+    @timeline.fades_out(before.track_to_skip(), result.time, before.timeline)
+      and @timeline.keeps_tracks_before(before.track_to_skip(), before.timeline)
+  }
+
   claim terminates
   claim never allocates
 
@@ -317,6 +349,8 @@ pub fn Player.skip(edit self) -> ignorable Report fails NothingToSkip {
 }
 
 fn Player.report(self, time: Int, redone: Int) -> Report {
+  proved require time >= @now()
+
   delay_frames = time - @now()
   delay = duration_of(delay_frames, @sample_rate) else panic("a delay is under 36,000 years")
   Report { time, delay_frames, delay, redone }
@@ -325,8 +359,10 @@ fn Player.report(self, time: Int, redone: Int) -> Report {
 fn duration_of(frames: Int, sample_rate: SampleRate) -> Duration? {
   claim if result is some(length) { is_length_of(length, frames, sample_rate) }
 
-  // Only a length of more than 36,000 years is refused.
-  claim if 0 <= frames <= 36_000 * 365 * 24 * 3600 * sample_rate { result is not none }
+  // Only a length of more than 36,000 years and a glide is refused.
+  claim if 0 <= frames <= 36_000 * 365 * 24 * 3600 * sample_rate + sound.max_fade {
+    result is not none
+  }
 
   Duration.checked_from_micros(try frames.mul_div(1_000_000, sample_rate, :floor))
 }
@@ -335,7 +371,6 @@ fn duration_of(frames: Int, sample_rate: SampleRate) -> Duration? {
 // works in place, so a stall right after a command finds the buffer as deep as it was.
 fn redo(edit output: Ring, plan: Timeline, glide: Glide, from: Int, to: Int) -> Int {
   require from >= output.first_changeable()
-  proved require plan.is_ready(output.first_changeable())
   claim result == max(min(to, old output.written) - from, 0)
     and output.written == old output.written
   claim if result == 0 {
@@ -354,7 +389,6 @@ fn redo(edit output: Ring, plan: Timeline, glide: Glide, from: Int, to: Int) -> 
 // Writes the sound between two times, and returns how many frames that was.
 fn render(edit output: Ring, plan: Timeline, glide: Glide, from: Int, to: Int) -> Int {
   require output.first_changeable() <= from <= output.written, from <= to <= output.limit()
-  proved require plan.is_ready(output.first_changeable())
   claim result == to - from and output.is_written_only_at(old output, from, to)
   claim every t in from..to { output.frame_at(t) == glide.scaled(plan.frame_at(t), t) }
 
@@ -377,6 +411,7 @@ fn render(edit output: Ring, plan: Timeline, glide: Glide, from: Int, to: Int) -
     }
   }
 
+  prove every t in time..to { plan.frame_at(t) == silence } by { silent_without_tracks(plan, t) }
   output.write_silence(time, to)
   to - from
 }
@@ -415,12 +450,33 @@ pub spec fn Player.depth(self) -> Int { @ring.depth() }
 // How many tracks have ever been queued, which is the number that the next one gets.
 pub spec fn Player.queued_count(self) -> Int { @timeline.next_number }
 
-// The track and the position that belong at a time, which settle both its sound and its beat.
+// The track whose turn it is at a time, and its position, which settle whether that's a beat.
 pub spec fn Player.origin_at(self, time: Int) -> Origin? { @timeline.origin_at(time) }
 
 pub spec fn Player.is_beat(self, time: Int) -> Bool { @timeline.is_beat(time) }
 
-// The frame of a track that belongs at a time, or silence.
+// A track's position and share at a time, if it sounds then. A whole share is steps().
+pub spec fn Player.voice_at(self, number: Int, time: Int) -> Voice? {
+  @timeline.voice_at(number, time)
+}
+
+pub spec fn Player.share_of(self, number: Int, time: Int) -> Int {
+  @timeline.share_of(number, time)
+}
+
+pub spec fn Player.has_sound_at(self, time: Int) -> Bool { @timeline.has_sound_at(time) }
+
+pub spec fn Player.totals_at(self, time: Int) -> Totals { @timeline.totals_at(time) }
+
+// When the latest mix begins. Before the first, it's a whole fade before time 0.
+pub spec fn Player.last_mix(self) -> Int { @timeline.last_mix }
+
+// The position at which a track enters, if it starts at a time.
+pub spec fn Player.entry_of(self, queued: Track, time: Int) -> Int {
+  @timeline.entry_of(queued, time)
+}
+
+// The mix of the tracks that sound at a time, at full volume.
 pub spec fn Player.source_at(self, time: Int) -> Frame { @timeline.frame_at(time) }
 
 pub spec fn Player.first_changeable(self) -> Int { min(@ring.played + @ring.margin, @ring.written) }
@@ -432,14 +488,15 @@ pub spec fn Player.track_due(self) -> Int { @timeline.track_at(@first_changeable
 // The number of the track that a skip would end, or queued_count() if there's none.
 pub spec fn Player.track_to_skip(self) -> Int { @timeline.track_to_skip(@first_changeable()) }
 
-// Whether a time has the same sound as before, from the same place in the same track.
+// Whether a time has the same sound as before, from the same places in the same tracks.
 pub spec fn Player.is_unchanged_at(self, time: Int, before: Player) -> Bool {
-  @sound_at(time) == before.sound_at(time) and identical(@origin_at(time), before.origin_at(time))
+  @sound_at(time) == before.sound_at(time) and @timeline.is_same_at(time, before.timeline)
 }
 
 // Whether all that's still to be played is as it was before.
 pub spec fn Player.keeps_the_plan_of(self, before: Player) -> Bool {
   identical(@glide, before.glide)
+    and @last_mix() == before.last_mix()
     and @queued_count() == before.queued_count()
     and max(@timeline.end(), @ring.played) == max(before.timeline.end(), @ring.played)
     and every time: Int { time < @ring.played or @is_unchanged_at(time, before) }
@@ -476,16 +533,12 @@ pub spec fn Player.rendered_since(self, before: Player) -> Int {
   @ring.work.frames - before.ring.work.frames
 }
 
-// Whether a command that has taken effect by a time changed its source position, or the volume of
-// a track that's playing then.
+// Whether a command that has taken effect by a time changed its source position, a track's share,
+// or the volume while a track sounds.
 pub spec fn Player.is_affected_at(self, time: Int, before: Player) -> Bool {
-  match (@origin_at(time), before.origin_at(time)) {
-    (none, none) => false
-    (some(now), some(was)) => now.number != was.number
-      or now.position != was.position
-      or @level_at(time) != before.level_at(time)
-    else => true
-  }
+  @timeline.has_moved_at(time, before.timeline)
+    or (any number: Int { @share_of(number, time) != before.share_of(number, time) })
+    or (@has_sound_at(time) and @level_at(time) != before.level_at(time))
 }
 
 // Whether the frames that a command reports as redone are exactly the buffered ones that it
@@ -498,12 +551,14 @@ pub spec fn Player.redid_just_the_affected(self, report: Report, before: Player)
     }
 }
 
-// Whether the music from a time on is what it was before, without the rest of one track.
+// Whether the queue from a time on is what it was before, without the rest of one track and what
+// the next one leaves out as it enters.
 pub spec fn Player.lacks_rest_of_track(self, from: Int, before: Player) -> Bool {
   removed = before.timeline.end() - @timeline.end()
-  before.timeline.is_rest_of_track(from, from + removed) and every time: Int {
-    if time >= from {
-      identical(@origin_at(time), before.origin_at(time + removed))
+  before.timeline.is_rest_of_track(from, from + removed - @timeline.position_at(from))
+    and every time: Int {
+      if time >= from {
+        identical(@origin_at(time), before.origin_at(time + removed))
+      }
     }
-  }
 }

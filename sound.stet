@@ -29,6 +29,12 @@ type Gain = i32 where 0 <= it <= unit_gain
 
 fn gain_of(volume: Volume) -> Gain { i32((volume * unit_gain + 50) / 100) }
 
+fn gain_at(level: Int, steps: Steps) -> Gain {
+  require 0 <= level <= 100 * steps
+
+  i32((level * unit_gain / steps + 50) / 100)
+}
+
 fn scale_sample(sample: i16, gain: Gain) -> i16 {
   i16((i32(sample) * gain + unit_gain / 2) >> gain_bits)
 }
@@ -51,7 +57,7 @@ internal fn Frame.at_level(self, level: Int, steps: Steps) -> Frame {
 
   claim if self == silence { result == silence }
 
-  @at_gain(i32((level * unit_gain / steps + 50) / 100))
+  @at_gain(gain_at(level, steps))
 }
 
 fn Frame.at_gain(self, gain: Gain) -> Frame {
@@ -63,12 +69,18 @@ fn Frame.at_gain(self, gain: Gain) -> Frame {
 pub data Blend { left: Int, right: Int }
 
 pub fn Blend.frame(self, steps: Steps) -> Frame {
-  require -32_768 * steps <= @left <= 32_767 * steps, -32_768 * steps <= @right <= 32_767 * steps
+  proved require fits(@left, steps) and fits(@right, steps)
+  claim result == blended(@left, @right, steps)
 
   Frame { left: unblend(@left, steps), right: unblend(@right, steps) }
 }
 
-fn unblend(total: Int, steps: Steps) -> i16 { i16((total + steps / 2).floor_div(steps)) }
+fn unblend(total: Int, steps: Steps) -> i16 {
+  proved require fits(total, steps)
+  claim result == nearest_sample(total, steps)
+
+  i16((total + steps / 2).floor_div(steps))
+}
 
 // All the music that's rendered passes through this loop.
 pub simd fn copy_at_volume(source: [Frame], volume: Volume, edit target: [Frame]) {
@@ -81,4 +93,64 @@ pub simd fn copy_at_volume(source: [Frame], volume: Volume, edit target: [Frame]
 // Whether a sample is within one step of the exact product.
 pub spec fn is_scaled(scaled: Int, sample: Int, volume: Int) -> Bool {
   -100 <= scaled * 100 - sample * volume <= 100
+}
+
+// Whether a total could be made of samples whose shares add up to no more than `shares`.
+pub spec fn fits(total: Int, shares: Int) -> Bool { -32_768 * shares <= total <= 32_767 * shares }
+
+pub spec fn blended(left: Int, right: Int, steps: Steps) -> Frame {
+  Frame { left: nearest_sample(left, steps), right: nearest_sample(right, steps) }
+}
+
+spec fn nearest_sample(total: Int, steps: Steps) -> i16 {
+  i16(max(-32_768, min((total + steps / 2).floor_div(steps), 32_767)))
+}
+
+// Whether a sample is within two steps of total / steps, at a volume of level / steps.
+pub spec fn is_mixed(sample: Int, total: Int, level: Int, steps: Int) -> Bool {
+  scale = 100 * steps * steps
+  -2 * scale <= sample * scale - total * level <= 2 * scale
+}
+
+pub proof fn blend_is_near(left: Int, right: Int, level: Int, steps: Steps) {
+  require fits(left, steps), fits(right, steps), 0 <= level <= 100 * steps
+
+  spec frame = blended(left, right, steps).at_level(level, steps)
+  claim is_mixed(frame.left, left, level, steps) and is_mixed(frame.right, right, level, steps)
+
+  sample_is_near(left, level, steps)
+  sample_is_near(right, level, steps)
+}
+
+// The blend, the gain and the product are each rounded by at most half a step.
+proof fn sample_is_near(total: Int, level: Int, steps: Steps) {
+  require fits(total, steps), 0 <= level <= 100 * steps
+  claim is_mixed(
+    scale_sample(nearest_sample(total, steps), gain_at(level, steps)),
+    total,
+    level,
+    steps,
+  )
+
+  sample = nearest_sample(total, steps)
+  gain = gain_at(level, steps)
+  scaled = scale_sample(sample, gain)
+  whole = 100 * steps
+  prove -steps <= 2 * (sample * steps - total) <= steps
+  prove -whole <= 2 * (gain * whole - level * unit_gain) <= whole
+  prove -unit_gain <= 2 * (scaled * unit_gain - sample * gain) <= unit_gain
+  product_bound(2 * (gain * whole - level * unit_gain), whole, sample, unit_gain)
+  product_bound(2 * (scaled * unit_gain - sample * gain), unit_gain, whole, whole)
+  prove -whole <= scaled * whole - sample * level <= whole
+  product_bound(scaled * whole - sample * level, whole, steps, steps)
+  product_bound(sample * steps - total, steps, level, whole)
+}
+
+proof fn product_bound(a: Int, a_limit: Int, b: Int, b_limit: Int) {
+  require -a_limit <= a <= a_limit, -b_limit <= b <= b_limit
+  claim -a_limit * b_limit <= a * b <= a_limit * b_limit
+}
+
+pub proof fn blend_of_one(frame: Frame, steps: Steps) {
+  claim blended(frame.left * steps, frame.right * steps, steps) == frame
 }

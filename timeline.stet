@@ -1,7 +1,12 @@
 // Which part of which track belongs at each time. It records where the buffered sound came from
 // and plans what follows, so rendering can start again from any frame.
-import ./sound { Blend, Frame, Steps, silence, time_after }
+import ./sound { Blend, Frame, Steps, blend_of_one, blended, fits, max_fade, silence, time_after }
 import ./track { Track }
+
+part proofs/edits, proofs/shares
+
+// When a mix begins. Before the first, it's as if there was one a whole fade before time 0.
+type MixTime = Int where -max_fade <= it <= 1 << 56
 
 // A track has its turn from `start` until just before `end`. A skip may bring the end forward, as
 // far as the start, and the track then fades out from there.
@@ -10,18 +15,25 @@ type Slot {
   track: Track,
   start: Size,
   end: Size,
-  entry: Size,      // The position that it plays at `start`.
-  rise_start: Int,  // The last mix that began by `start`. The track's share rises from there.
+  entry: Size,          // The position that it plays at `start`.
+  rise_start: MixTime,  // The last mix that began by `start`. The track's share rises from there.
   is_skipped: Bool = false,
 }
 
-fn Slot.position_at(self, time: Int) -> Int { @entry + (time - @start) }
+fn Slot.position_at(self, time: Int) -> Int {
+  proved require @start <= time <= @limit()
+
+  @entry + (time - @start)
+}
 
 // The time at which the track's frames run out.
 fn Slot.limit(self) -> Int { @start + (@track.frames.size - @entry) }
 
 // A share is a count of steps, so a track that's heard alone and in full has `steps` of them.
 fn Slot.share_at(self, time: Int, steps: Steps) -> Int {
+  proved require @is_valid()
+  claim result == @share(time, steps)
+
   if not @start <= time < @stop(steps) { return 0 }
   if time < @end { return min(time - @rise_start + 1, steps) }
   min(@end - @rise_start, steps) - (time - @end + 1)
@@ -38,10 +50,15 @@ pub type Timeline {
   pub readonly next_number: Int,
   pub readonly steps: Steps,
   pub readonly match_beats: Bool,
-  pub readonly last_mix: Int,  // When the latest mix begins. At first it's a whole fade before 0.
+  pub readonly last_mix: MixTime,
 }
-  claim every slot in @slots { 0 <= slot.start <= slot.end <= slot.limit() }
-  claim every slot in @slots { slot.is_skipped or slot.end == slot.limit() }
+  claim every slot in @slots { slot.is_valid() }
+  claim every slot in @slots { slot.track.is_beat(slot.entry) }
+  claim every slot in @slots { slot.end <= @last_mix or slot.rise_start == @last_mix }
+
+  // A track that fades out makes room for all that come after it.
+  claim every slot in @slots { not slot.is_mixed_out() or slot.end <= @last_mix }
+  claim are_making_room(@slots)
   claim every j in 0..@slots.size {
     every i in 0..j { @slots[i].end <= @slots[j].start }
   }
@@ -57,7 +74,7 @@ pub data Stretch { start: Int, end: Int, track_number: Int, position: Int }
 // The most frames that are mixed at once, since they have to fit on the stack.
 pub const block_size = 256
 
-// A skip took `removed` frames out of the music at a time.
+// A skip brought the rest of the queue forward by `removed` frames at a time.
 pub data Cut { time: Int, removed: Int }
 
 pub fn Timeline.new(steps: Steps, match_beats: Bool) -> Timeline {
@@ -76,10 +93,22 @@ pub fn Timeline.end(self) -> Int {
 // and before it if a track was queued into silence, and then skipped before it started.
 pub fn Timeline.music_end(self) -> Int {
   claim result == 0 or @has_sound_at(result - 1)
+  claim every earliest: Int {
+    if @is_ready(earliest) {
+      every time in earliest..result { @has_sound_at(time) }
+    }
+  }
+
   claim every time: Int { time < result or not @has_sound_at(time) }
 
-  var end = @slots.last_where(slot => slot.start < slot.end)?.end else 0
-  for slot in @slots[..@count_ended(@last_mix)] {
+  var end: Int = @slots.last_where(slot => slot.start < slot.end)?.end else 0
+  for index, slot in @slots[..@count_ended(@last_mix)] {
+    invariant end == 0 or @has_sound_at(end - 1)
+    invariant every other in @slots { other.start == other.end or other.end <= end }
+    invariant every i in 0..index {
+      @slots[i].start == @slots[i].end or @slots[i].stop(@steps) <= end
+    }
+
     if slot.start < slot.end { end = max(end, slot.stop(@steps)) }
   }
 
@@ -88,24 +117,38 @@ pub fn Timeline.music_end(self) -> Int {
 
 // Adds a track after the others, but not before `earliest`, and returns when it starts.
 pub fn Timeline.append(edit self, take track: Track, earliest: Size) -> Size {
-  claim result == max((old self).end(), earliest) and @end() == result + (old track).frames.size
-  claim @next_number == old @next_number + 1
-  claim every time in 0..result { identical(@origin_at(time), (old self).origin_at(time)) }
+  spec before = old self
+
+  proved require @is_ready(earliest)
+  claim result == max(before.end(), earliest)
+  claim @end() == result + (old track).frames.size - @entry_of(old track, result)
+  claim @next_number == before.next_number + 1
+  claim @has_settings_of(before) and @last_mix == before.last_mix
+  claim every time: Int { result <= time < @end() or @is_same_at(time, before) }
   claim every time in result..@end() {
     identical(
       @origin_at(time),
-      some(Origin { number: old @next_number, track: old track, position: time - result }),
+      some(Origin {
+        number: before.next_number,
+        track: old track,
+        position: @entry_of(old track, result) + time - result,
+      }),
     )
   }
 
-  claim if (old self).is_ready(earliest) { @is_ready(earliest) }
-  claim @track_to_skip(earliest) == (old self).track_to_skip(earliest)
+  claim @keeps_tracks_before(before.next_number, before)
+  claim @is_ready(earliest)
+  claim @track_to_skip(earliest) == before.track_to_skip(earliest)
 
   start = max(@end(), earliest)
   entry = if @match_beats and start == @last_mix { track.lead_in() } else { 0 }
   end = time_after(start, track.frames.size - entry)
   @slots.push(Slot { number: @next_number, track, start, end, entry, rise_start: @last_mix })
   @next_number += 1
+  prove every t: Int { start <= t < end or @is_same_at(t, before) } by {
+    if not start <= t < end { slots_agree(self, before, t) }
+  }
+
   start
 }
 
@@ -115,17 +158,17 @@ pub fn Timeline.append(edit self, take track: Track, earliest: Size) -> Size {
 pub fn Timeline.skip(edit self, earliest: Size) -> Cut? {
   spec before = old self
 
+  spec number = before.track_to_skip(earliest)
+
+  proved require @is_ready(earliest)
   claim (result is not none) == before.has_track_to_skip(earliest)
   claim if result is none { identical(self, before) }
-  claim @next_number == before.next_number
+  claim @next_number == before.next_number and @has_settings_of(before)
   claim if result is some(cut) {
-    cut.time >= earliest
-      and before.is_rest_of_track(cut.time, cut.time + cut.removed)
-      and @end() == before.end() - cut.removed
-  }
-
-  claim if result is some(cut) and before.is_ready(earliest) {
     before.is_first_beat(cut.time, earliest)
+      and before.is_rest_of_track(cut.time, cut.time + cut.removed - @position_at(cut.time))
+      and @end() == before.end() - cut.removed
+      and cut.removed >= 0
   }
 
   claim if result is some(cut) {
@@ -134,18 +177,49 @@ pub fn Timeline.skip(edit self, earliest: Size) -> Cut? {
     }
   }
 
-  claim if result is some(cut) and before.is_ready(earliest) {
-    @has_passed(before.track_to_skip(earliest), cut.time, before)
-      and @track_to_skip(earliest) == before.track_to_skip(earliest) + 1
+  claim if result is some(cut) {
+    every t: Int {
+      if cut.removed > 0 and cut.time <= t < before.end() {
+        @has_moved_at(t, before)
+      } else {
+        @is_same_at(t, before)
+      }
+    }
   }
 
-  claim if before.is_ready(earliest) { @is_ready(earliest) }
+  claim if result is some(cut) {
+    @has_passed(number, cut.time, before) and @track_to_skip(earliest) == number + 1
+  }
+
+  claim if result is some(cut) {
+    @fades_out(number, cut.time, before) and @keeps_tracks_before(number, before)
+  }
+
+  claim @is_ready(earliest)
 
   index = try @slots.find_where(slot => slot.end > earliest and not slot.is_skipped)
+  slot = @slots[index]
+  position = slot.track.next_beat(slot.position_at(max(earliest, slot.start)))
+  beat = slot.start + (position - slot.entry)
+  proof queue_is_plain(self, index, earliest)
+  removed = @cut(index, beat)
+
+  proof cut_moves_the_queue(self, before, index, beat, removed)
+  proof cut_keeps_the_rest(self, before, index, beat, removed)
+  proof cut_fades_out(self, before, index, beat, removed)
+  proof cut_passes(self, before, index, beat, removed)
+  proof cut_is_prompt(before, index, beat, earliest)
+  proof cut_stays_ready(self, before, index, beat, removed, earliest)
+  Cut { time: beat, removed }
+}
+
+// Ends a track's turn at a time, and returns how far that brings the others forward.
+fn Timeline.cut(edit self, index: Int, beat: Size) -> Int {
+  proved require @can_cut(index, beat)
+  claim @is_cut_of(old self, index, beat, result)
+
   edit skipped = @slots[index]
-  from = max(earliest, skipped.start)
-  beat = from + (skipped.track.next_beat(skipped.position_at(from)) - skipped.position_at(from))
-  var removed = skipped.end - beat
+  var removed: Int = skipped.end - beat
   if skipped.start < beat < skipped.end { @last_mix = beat }
   skipped.end = beat
   skipped.is_skipped = true
@@ -157,44 +231,38 @@ pub fn Timeline.skip(edit self, earliest: Size) -> Cut? {
     removed += next.entry
   }
 
-  for edit later in @slots[index + 1..] {
-    later.start -= removed
-    later.end -= removed
-    later.rise_start = @last_mix
-  }
-
-  // The next track began where the skipped one used to end, so now it begins on the beat.
-  prove if before.is_ready(earliest) and index + 1 < @slots.size {
-    @slots[index + 1].start == beat and @slots[index + 1].covers(beat)
-  } by {
-    prove before.has_music_at(beat + removed)
-  }
-
-  // The music has only moved, so no gap has opened.
-  prove every t: Int {
-    identical(@origin_at(t), before.origin_at(if t < beat { t } else { t + removed }))
-  }
-
-  prove if before.is_ready(earliest) {
-    every t in earliest..@end() { @has_music_at(t) }
-  } by {
-    prove every t in earliest..@end() { @has_music_at(t) } by {
-      prove before.has_music_at(if t < beat { t } else { t + removed })
-      prove @origin_at(t) is not none
+  spec unmoved = @slots
+  for later in index + 1..@slots.size {
+    invariant @slots.size == unmoved.size and every i, slot in @slots {
+      if index < i < later {
+        slot.is_moved(unmoved[i], removed, @last_mix)
+      } else {
+        identical(slot, unmoved[i])
+      }
     }
+
+    edit slot = @slots[later]
+    slot.start -= removed
+    slot.end -= removed
+    slot.rise_start = @last_mix
   }
 
-  Cut { time: beat, removed }
+  removed
 }
 
 // Returns the frames from a time to the end of a track's turn, if it's heard alone and in full.
 pub fn Timeline.frames_from(self, time: Int) -> [Frame]? {
+  claim (result is not none) == (@share_of(@track_at(time), time) == @steps)
   claim if result is some(frames) {
     frames.size > 0 and every t in time..time + frames.size { frames[t - time] == @frame_at(t) }
   }
 
   slot = try @slots.get(@count_ended(time))
   if slot.share_at(time, @steps) < @steps { return none }
+  prove every t in time..slot.end { @frame_at(t) == slot.frame_at(t) } by {
+    heard_alone(self, @count_ended(time), t)
+  }
+
   slot.track.frames[slot.position_at(time)..slot.position_at(slot.end)]
 }
 
@@ -211,18 +279,59 @@ pub fn Timeline.mix(self, start: Size, edit out: [Frame]) {
 
   var blends = [Blend { left: 0, right: 0 }; block_size]
   @add_tracks(0, fading, start, edit blends[..out.size])
+  prove every i in 0..out.size { @is_blend_of(blends[i], first, start + i) } by {
+    silent_run(@slots, fading, first, start + i, @steps)
+  }
+
   @add_tracks(first, last, start, edit blends[..out.size])
-  for i in 0..out.size { out[i] = blends[i].frame(@steps) }
+  prove every i in 0..out.size { @is_blend_of(blends[i], @slots.size, start + i) } by {
+    silent_run(@slots, last, @slots.size, start + i, @steps)
+  }
+
+  for i in 0..out.size {
+    invariant every done in 0..i { out[done] == @frame_at(start + done) }
+
+    proof totals_fit(self, @slots.size, start + i)
+    out[i] = blends[i].frame(@steps)
+  }
 }
 
 fn Timeline.add_tracks(self, first: Int, last: Int, start: Size, edit blends: [Blend]) {
-  for slot in @slots[first..last] {
-    for time in max(slot.start, start)..min(slot.stop(@steps), start + blends.size) {
-      frame = slot.track.frames[slot.position_at(time)]
-      share = slot.share_at(time, @steps)
-      blends[time - start].left += frame.left * share
-      blends[time - start].right += frame.right * share
+  proved require 0 <= first <= last <= @slots.size
+  proved require every i in 0..blends.size { @is_blend_of(blends[i], first, start + i) }
+  claim every i in 0..blends.size { @is_blend_of(blends[i], last, start + i) }
+
+  for index in first..last {
+    invariant every i in 0..blends.size { @is_blend_of(blends[i], index, start + i) }
+
+    prove every i in 0..blends.size { is_in_range(blends[i]) } by {
+      totals_fit(self, index, start + i)
     }
+
+    @slots[index].add_to(edit blends, start, @steps)
+    prove every i in 0..blends.size { @is_blend_of(blends[i], index + 1, start + i) } by {
+      one_more(@slots, index, start + i, @steps)
+    }
+  }
+}
+
+fn Slot.add_to(self, edit blends: [Blend], start: Size, steps: Steps) {
+  proved require @is_valid() and every blend in blends { is_in_range(blend) }
+  claim every i in 0..blends.size { @is_added(blends[i], (old blends)[i], start + i, steps) }
+
+  for time in max(@start, start)..min(@stop(steps), start + blends.size) {
+    invariant every i in 0..blends.size {
+      if start + i < time {
+        @is_added(blends[i], (old blends)[i], start + i, steps)
+      } else {
+        blends[i] == (old blends)[i]
+      }
+    }
+
+    frame = @track.frames[@position_at(time)]
+    share = @share_at(time, steps)
+    blends[time - start].left += frame.left * share
+    blends[time - start].right += frame.right * share
   }
 }
 
@@ -240,23 +349,24 @@ pub fn Timeline.stretches(self, from: Int, to: Int) -> List<Stretch> {
 
 // Lets go of the tracks that have stopped sounding by a time.
 pub fn Timeline.forget_before(edit self, time: Int) {
-  claim every t: Int {
-    t < time or identical(@origin_at(t), (old self).origin_at(t))
-  }
-
+  claim @is_same_from(time, old self)
   claim @holds_nothing_ended_by(time)
-  claim max(@end(), time) == max((old self).end(), time) and @next_number == old @next_number
-  claim every t: Int {
-    if t >= time and (old self).is_ready(t) { @is_ready(t) }
-  }
-
-  claim every t: Int { t < time or @track_to_skip(t) == (old self).track_to_skip(t) }
 
   // A track may finish fading before one that was skipped earlier, so this may take several runs.
   var end = @count_ended(time)
   while end > 0 {
+    invariant end <= @slots.size and @is_same_from(time, old self)
+    invariant every i, slot in @slots {
+      if i < end { slot.end <= time } else { slot.stop(@steps) > time }
+    }
+
+    decreases end
+
     sounding = @slots[..end].find_last_where(slot => slot.stop(@steps) > time) else -1
+    spec before = self
     @slots.remove_range(sounding + 1, end)
+    proof removal_keeps_the_rest(self, before, sounding + 1, end, time)
+    proof same_from_chains(self, before, old self, time)
     end = sounding
   }
 }
@@ -264,14 +374,152 @@ pub fn Timeline.forget_before(edit self, time: Int) {
 // How many tracks' turns have ended by a time.
 fn Timeline.count_ended(self, time: Int) -> Int { @slots.partition_point(slot => slot.end <= time) }
 
+spec fn Slot.is_valid(self) -> Bool {
+  @rise_start <= @start <= @end <= @limit()
+    and (@is_skipped or @end == @limit())
+    and @entry < @track.frames.size
+    and (@entry == 0 or @start == @rise_start)
+}
+
 spec fn Slot.covers(self, time: Int) -> Bool { @start <= time < @end }
+
+// Whether a skip ended the track's turn partway through, and so made a mix.
+spec fn Slot.is_mixed_out(self) -> Bool { @start < @end < @limit() }
+
+spec fn are_making_room(slots: [Slot]) -> Bool {
+  every j in 0..slots.size {
+    every i in 0..j {
+      not slots[i].is_mixed_out() or slots[i].end <= slots[j].rise_start
+    }
+  }
+}
+
+// The share that has been gained by a time, since a mix began.
+pub spec fn risen(mix: Int, time: Int, steps: Int) -> Int { max(0, min(time - mix + 1, steps)) }
+
+spec fn Slot.share(self, time: Int, steps: Int) -> Int {
+  if @covers(time) {
+    risen(@rise_start, time, steps)
+  } else if @start < @end <= time < @limit() {
+    max(risen(@rise_start, @end - 1, steps) - (time - @end + 1), 0)
+  } else {
+    0
+  }
+}
+
+spec fn Slot.position(self, time: Int) -> Int { @entry + time - @start }
+
+spec fn Slot.frame_at(self, time: Int) -> Frame { @track.frames.get(@position(time)) else silence }
+
+spec fn Slot.voice_at(self, time: Int, steps: Int) -> Voice? {
+  share = @share(time, steps)
+  if share == 0 { return none }
+  Voice { track: @track, position: @position(time), share }
+}
+
+// Sums over the tracks at a time: of their shares, and of each sample times its share.
+pub spec data Totals { shares: Int, left: Int, right: Int }
+
+spec fn totals(slots: [Slot], time: Int, steps: Int) -> Totals {
+  Totals {
+    shares: slots.sum(slot => slot.share(time, steps)),
+    left: slots.sum(slot => slot.frame_at(time).left * slot.share(time, steps)),
+    right: slots.sum(slot => slot.frame_at(time).right * slot.share(time, steps)),
+  }
+}
+
+pub spec fn Timeline.totals_at(self, time: Int) -> Totals { totals(@slots, time, @steps) }
+
+// What one track adds to the sound at a time. Its share is above 0.
+pub spec data Voice { track: Track, position: Int, share: Int }
+
+pub spec fn Timeline.voice_at(self, number: Int, time: Int) -> Voice? {
+  index = try @slots.find_where(slot => slot.number == number)
+  @slots[index].voice_at(time, @steps)
+}
+
+pub spec fn Timeline.share_of(self, number: Int, time: Int) -> Int {
+  @voice_at(number, time)?.share else 0
+}
+
+pub spec fn Timeline.has_settings_of(self, before: Timeline) -> Bool {
+  @steps == before.steps and @match_beats == before.match_beats
+}
+
+// Whether a time has the same tracks as before, at the same positions and shares.
+pub spec fn Timeline.is_same_at(self, time: Int, before: Timeline) -> Bool {
+  @frame_at(time) == before.frame_at(time)
+    and identical(@origin_at(time), before.origin_at(time))
+    and @has_sound_at(time) == before.has_sound_at(time)
+    and every number: Int {
+      identical(@voice_at(number, time), before.voice_at(number, time))
+    }
+}
+
+// Whether a time has another place in the queue than it had before.
+pub spec fn Timeline.has_moved_at(self, time: Int, before: Timeline) -> Bool {
+  match (@origin_at(time), before.origin_at(time)) {
+    (none, none) => false
+    (some(now), some(was)) => now.number != was.number or now.position != was.position
+    else => true
+  }
+}
+
+// Whether nothing has changed that matters from a time on.
+pub spec fn Timeline.is_same_from(self, from: Int, before: Timeline) -> Bool {
+  @has_settings_of(before)
+    and @last_mix == before.last_mix
+    and @next_number == before.next_number
+    and (every rate: Int {
+      if before.is_all_at(rate) { @is_all_at(rate) }
+    })
+    and max(@end(), from) == max(before.end(), from)
+    and (every time: Int { time < from or @is_same_at(time, before) })
+    and (every time: Int {
+      if time >= from and before.is_ready(time) { @is_ready(time) }
+    })
+    and every time: Int {
+      time < from or @track_to_skip(time) == before.track_to_skip(time)
+    }
+}
+
+// Whether the tracks that were queued before a certain one sound just as they did.
+pub spec fn Timeline.keeps_tracks_before(self, first: Int, before: Timeline) -> Bool {
+  every number: Int {
+    every time: Int {
+      number >= first or identical(@voice_at(number, time), before.voice_at(number, time))
+    }
+  }
+}
+
+// The position at which a track enters, if it starts at a time.
+pub spec fn Timeline.entry_of(self, track: Track, time: Int) -> Int {
+  if @match_beats and time == @last_mix { track.lead_in() } else { 0 }
+}
+
+// Whether a skip that ended a track's turn at a time treated it as it should. If that was partway
+// through, a mix begins, and the track plays on and loses a step each frame. Otherwise it's silent.
+pub spec fn Timeline.fades_out(self, number: Int, time: Int, before: Timeline) -> Bool {
+  is_mix = before.track_at(time - 1) == number and before.track_at(time) == number
+  last_share = before.share_of(number, time - 1)
+  @last_mix == (if is_mix { time } else { before.last_mix }) and every t: Int {
+    share = last_share - (t - time + 1)
+    if t < time {
+      true
+    } else if is_mix and share > 0 and before.voice_at(number, t) is some(voice) {
+      identical(@voice_at(number, t), some(Voice { ..voice, share }))
+    } else {
+      @voice_at(number, t) is none
+    }
+  }
+}
 
 pub spec fn Timeline.has_music_at(self, time: Int) -> Bool {
   any slot in @slots { slot.covers(time) }
 }
 
 pub spec fn Timeline.has_sound_at(self, time: Int) -> Bool {
-  any slot in @slots { slot.share_at(time, @steps) > 0 }
+  any slot in @slots { slot.share(time, @steps) > 0 }
 }
 
 pub spec fn Timeline.holds_nothing_ended_by(self, time: Int) -> Bool {
@@ -286,42 +534,48 @@ pub spec fn Timeline.is_all_at(self, sample_rate: Int) -> Bool {
 // both the sound and the beats.
 pub spec data Origin { number: Int, track: Track, position: Int }
 
-// Where the music at a time comes from, or none if there's silence.
+// The track whose turn it is at a time, if there is one. Others may still be fading out.
 pub spec fn Timeline.origin_at(self, time: Int) -> Origin? {
   index = try @slots.find_where(slot => slot.covers(time))
   slot = @slots[index]
-  Origin { number: slot.number, track: slot.track, position: slot.position_at(time) }
+  Origin { number: slot.number, track: slot.track, position: slot.position(time) }
 }
 
-// The source frame that belongs at a time.
+// Its position, or 0 if there's none.
+pub spec fn Timeline.position_at(self, time: Int) -> Int { @origin_at(time)?.position else 0 }
+
+// The sound that belongs at a time, at full volume.
 pub spec fn Timeline.frame_at(self, time: Int) -> Frame {
-  origin = @origin_at(time) else return silence
-  origin.track.frames.get(origin.position) else silence
+  opaque
+  blended(@totals_at(time).left, @totals_at(time).right, @steps)
 }
 
-// Whether a list has all the music between two times and nothing else, in order, with one stretch
-// for each track.
+// Whether a list has all the music between two times and nothing else, in queue order, with one
+// stretch for each track. They only overlap if there's a fade.
 pub spec fn Timeline.is_listed_by(self, stretches: [Stretch], from: Int, to: Int) -> Bool {
   (every stretch in stretches {
     from <= stretch.start < stretch.end <= to and @agrees_with(stretch)
   })
-    and (every time in from..to {
-      @origin_at(time) is none or any stretch in stretches { stretch.start <= time < stretch.end }
+    and (every number: Int {
+      every time in from..to {
+        @voice_at(number, time) is none or any stretch in stretches {
+          stretch.track_number == number and stretch.start <= time < stretch.end
+        }
+      }
     })
     and every j in 0..stretches.size {
       every i in 0..j {
-        stretches[i].end <= stretches[j].start
+        (@steps > 1 or stretches[i].end <= stretches[j].start)
           and stretches[i].track_number < stretches[j].track_number
       }
     }
 }
 
-// Whether each frame of a stretch comes from the track and the position that it says.
+// Whether a stretch's track sounds in each of its frames, from the position that it says.
 spec fn Timeline.agrees_with(self, stretch: Stretch) -> Bool {
   every time in stretch.start..stretch.end {
-    @origin_at(time) is some(origin)
-      and origin.number == stretch.track_number
-      and origin.position == stretch.position + time - stretch.start
+    @voice_at(stretch.track_number, time) is some(voice)
+      and voice.position == stretch.position + time - stretch.start
   }
 }
 
@@ -343,7 +597,7 @@ pub proof fn first_beat_is_near(timeline: Timeline, time: Int, earliest: Int, sa
   // It's no later than the track's next beat, or the end that an earlier skip gave the track.
   if timeline.slots.find_where(slot => slot.covers(earliest)) is some(index) {
     slot = timeline.slots[index]
-    beat = min(slot.start + slot.track.next_beat(earliest - slot.start), slot.end)
+    beat = min(slot.start - slot.entry + slot.track.next_beat(slot.position(earliest)), slot.end)
     prove timeline.is_beat(beat)
   }
 }
@@ -363,12 +617,14 @@ pub spec fn Timeline.track_to_skip(self, earliest: Int) -> Int {
 // The number of the track that's playing at a time. In silence, it's the next one to be queued.
 pub spec fn Timeline.track_at(self, time: Int) -> Int { @origin_at(time)?.number else @next_number }
 
-// Whether the music moves on from one track at a time. What has been taken out was all that
-// track's, and the one after it starts there from its first frame, unless it was the last.
+// Whether the queue moves on from one track at a time. What has been taken out was all that
+// track's, apart from a matched lead-in. The one after it starts there, unless it was the last.
 pub spec fn Timeline.has_passed(self, number: Int, time: Int, before: Timeline) -> Bool {
-  (every t in time..time + before.end() - @end() { before.track_at(t) == number })
+  (every t in time..time + before.end() - @end() - @position_at(time) {
+    before.track_at(t) == number
+  })
     and @track_at(time) == number + 1
-    and (@origin_at(time)?.position else 0) == 0
+    and if @origin_at(time) is some(origin) { origin.position == @entry_of(origin.track, time) }
 }
 
 // Whether two times are a place in a track that hasn't been skipped, and that track's end.
@@ -380,7 +636,24 @@ pub spec fn Timeline.is_rest_of_track(self, from: Int, to: Int) -> Bool {
 
 // What holds from the first frame that can be changed. Further back there may be gaps.
 pub spec fn Timeline.is_ready(self, earliest: Int) -> Bool {
-  @has_no_gaps(earliest) and @skips_are_prompt(earliest) and @skips_are_in_order(earliest)
+  @has_no_gaps(earliest)
+    and @skips_are_prompt(earliest)
+    and @skips_are_in_order(earliest)
+    and @mixes_are_in_order(earliest)
+    and @none_are_forgotten(earliest)
+}
+
+// Any track that's still to be skipped or queued starts no sooner than the last mix.
+spec fn Timeline.mixes_are_in_order(self, earliest: Int) -> Bool {
+  @last_mix <= max(@end(), earliest) and every slot in @slots {
+    slot.is_skipped or slot.end <= earliest or slot.end > @last_mix
+  }
+}
+
+spec fn Timeline.none_are_forgotten(self, earliest: Int) -> Bool {
+  every i, slot in @slots {
+    slot.end <= earliest or slot.number == @next_number - @slots.size + i
+  }
 }
 
 spec fn Timeline.has_no_gaps(self, earliest: Int) -> Bool {
@@ -391,7 +664,7 @@ spec fn Timeline.has_no_gaps(self, earliest: Int) -> Bool {
 spec fn Timeline.skips_are_prompt(self, earliest: Int) -> Bool {
   every slot in @slots {
     every time in max(earliest, slot.start)..slot.end {
-      not (slot.is_skipped and slot.track.is_beat(slot.position_at(time)))
+      not (slot.is_skipped and slot.track.is_beat(slot.position(time)))
     }
   }
 }

@@ -126,6 +126,8 @@ internal fn Track.lead_in(self) -> Size {
     else => 0
   }
 
+  claim result < @frames.size and @is_beat(result)
+
   beat = @beats.first() else return 0
   if beat - @sample_rate > @sample_rate { 0 } else { beat }
 }

@@ -1,0 +1,225 @@
+// What a skip and a fill do to the slots, and what that means for each time.
+part of timeline
+
+// Whether a track may be ended at a time, with the rest of the queue lined up behind it.
+spec fn Timeline.can_cut(self, index: Int, beat: Int) -> Bool {
+  0 <= index < @slots.size
+    and @last_mix <= @slots[index].start <= beat <= @slots[index].end
+    and (every i in index..@slots.size {
+      not @slots[i].is_skipped and @slots[i].rise_start == @last_mix
+    })
+    and (every i in index..@slots.size { @slots[i].number == @next_number - @slots.size + i })
+    and (every i in index + 1..@slots.size { @slots[i].entry == 0 })
+    and (index + 1 == @slots.size or @slots[index + 1].start == @slots[index].end)
+}
+
+spec fn Timeline.is_next_to_skip(self, index: Int, earliest: Int) -> Bool {
+  0 <= index < @slots.size
+    and @slots[index].end > earliest
+    and not @slots[index].is_skipped
+    and every i in 0..index { @slots[i].is_skipped or @slots[i].end <= earliest }
+}
+
+proof fn queue_is_plain(timeline: Timeline, index: Int, earliest: Int) {
+  require timeline.is_ready(earliest), timeline.is_next_to_skip(index, earliest)
+  claim timeline.can_cut(index, timeline.slots[index].end)
+
+  if index + 1 < timeline.slots.size { prove timeline.has_music_at(timeline.slots[index].end) }
+}
+
+spec fn Slot.is_same_track(self, other: Slot) -> Bool {
+  @number == other.number and identical(@track, other.track)
+}
+
+spec fn Slot.is_moved(self, before: Slot, distance: Int, mix: Int) -> Bool {
+  @is_same_track(before)
+    and @start == before.start - distance
+    and @end == before.end - distance
+    and @entry == before.entry
+    and @rise_start == mix
+    and @is_skipped == before.is_skipped
+}
+
+spec fn Timeline.is_cut_of(self, before: Timeline, index: Int, beat: Int, removed: Int) -> Bool {
+  if not before.can_cut(index, beat) or @slots.size != before.slots.size { return false }
+  (slot, was) = (@slots[index], before.slots[index])
+  lead_in = if index + 1 < @slots.size { @entry_of(@slots[index + 1].track, beat) } else { 0 }
+  @has_settings_of(before)
+    and @next_number == before.next_number
+    and @last_mix == (if was.start < beat < was.end { beat } else { before.last_mix })
+    and removed == was.end - beat + lead_in
+    and (every i in 0..index { identical(@slots[i], before.slots[i]) })
+    and slot.is_same_track(was)
+    and slot.start == was.start
+    and slot.end == beat
+    and slot.entry == was.entry
+    and slot.rise_start == was.rise_start
+    and slot.is_skipped
+    and every i in index + 1..@slots.size {
+      @slots[i].is_same_track(before.slots[i])
+        and @slots[i].entry == (if i == index + 1 { lead_in } else { 0 })
+        and @slots[i].start == before.slots[i].start + @slots[i].entry - removed
+        and @slots[i].end == before.slots[i].end - removed
+        and @slots[i].rise_start == @last_mix
+        and not @slots[i].is_skipped
+    }
+}
+
+proof fn cut_moves_the_queue(
+  after: Timeline,
+  before: Timeline,
+  index: Int,
+  beat: Int,
+  removed: Int,
+) {
+  require after.is_cut_of(before, index, beat, removed)
+  claim removed >= 0 and after.end() == before.end() - removed
+  claim every t: Int {
+    identical(after.origin_at(t), before.origin_at(if t < beat { t } else { t + removed }))
+  }
+}
+
+proof fn cut_keeps_the_rest(
+  after: Timeline,
+  before: Timeline,
+  index: Int,
+  beat: Int,
+  removed: Int,
+) {
+  require after.is_cut_of(before, index, beat, removed)
+  claim after.keeps_tracks_before(before.slots[index].number, before)
+  claim every t: Int {
+    (removed > 0 and beat <= t < before.end()) or after.is_same_at(t, before)
+  } by {
+    if not (removed > 0 and beat <= t < before.end()) { slots_agree(after, before, t) }
+  }
+}
+
+proof fn cut_fades_out(after: Timeline, before: Timeline, index: Int, beat: Int, removed: Int) {
+  require after.is_cut_of(before, index, beat, removed)
+  claim after.fades_out(before.slots[index].number, beat, before)
+}
+
+proof fn cut_passes(after: Timeline, before: Timeline, index: Int, beat: Int, removed: Int) {
+  require after.is_cut_of(before, index, beat, removed)
+  claim after.has_passed(before.slots[index].number, beat, before)
+  claim before.is_rest_of_track(beat, beat + removed - after.position_at(beat))
+
+  prove after.end() == before.end() - removed
+  prove after.position_at(beat) == removed - (before.slots[index].end - beat)
+}
+
+// Whether a time is a track's first beat from `earliest` on.
+spec fn Slot.is_first_beat(self, beat: Int, earliest: Int) -> Bool {
+  max(earliest, @start) <= beat <= @end
+    and @track.is_beat(@position(beat))
+    and every time in max(earliest, @start)..beat { not @track.is_beat(@position(time)) }
+}
+
+proof fn cut_is_prompt(timeline: Timeline, index: Int, beat: Int, earliest: Int) {
+  require timeline.is_ready(earliest), timeline.is_next_to_skip(index, earliest)
+  require timeline.slots[index].is_first_beat(beat, earliest)
+  claim timeline.is_first_beat(beat, earliest)
+
+  prove every t in earliest..beat { not timeline.is_beat(t) } by { prove timeline.has_music_at(t) }
+}
+
+proof fn cut_stays_ready(
+  after: Timeline,
+  before: Timeline,
+  index: Int,
+  beat: Int,
+  removed: Int,
+  earliest: Int,
+) {
+  require after.is_cut_of(before, index, beat, removed)
+  require before.is_ready(earliest), before.is_next_to_skip(index, earliest)
+  require before.slots[index].is_first_beat(beat, earliest)
+  claim after.is_ready(earliest)
+  claim every t in beat..before.end() { removed == 0 or after.has_moved_at(t, before) } by {
+    prove before.has_music_at(t)
+  }
+
+  claim after.track_to_skip(earliest) == before.slots[index].number + 1
+
+  // The music has only moved, so no gap has opened.
+  cut_moves_the_queue(after, before, index, beat, removed)
+  prove every t in earliest..after.end() { after.has_music_at(t) } by {
+    prove before.has_music_at(if t < beat { t } else { t + removed })
+    prove after.origin_at(t) is not none
+  }
+}
+
+spec fn Timeline.lacks_run(self, before: Timeline, first: Int, last: Int, time: Int) -> Bool {
+  0 <= first <= last <= before.slots.size
+    and @has_settings_of(before)
+    and @last_mix == before.last_mix
+    and @next_number == before.next_number
+    and @slots.size == before.slots.size - (last - first)
+    and (every i in 0..first { identical(@slots[i], before.slots[i]) })
+    and (every i in first..@slots.size { identical(@slots[i], before.slots[i + (last - first)]) })
+    and (every i in last..before.slots.size {
+      identical(@slots[i - (last - first)], before.slots[i])
+    })
+    and (every i in first..last { before.slots[i].stop(@steps) <= time })
+    and every i in 0..last { before.slots[i].end <= time }
+}
+
+proof fn removal_keeps_the_totals(
+  after: Timeline,
+  before: Timeline,
+  first: Int,
+  last: Int,
+  count: Int,
+  time: Int,
+) {
+  require after.lacks_run(before, first, last, time), first <= count <= after.slots.size
+  claim totals(after.slots[..count], time, after.steps)
+    == totals(before.slots[..count + last - first], time, after.steps)
+  decreases count
+
+  if count == first {
+    totals_agree(after.slots, before.slots, first, time, after.steps)
+    silent_run(before.slots, first, last, time, after.steps)
+  } else {
+    removal_keeps_the_totals(after, before, first, last, count - 1, time)
+    one_more(after.slots, count - 1, time, after.steps)
+    one_more(before.slots, count - 1 + last - first, time, after.steps)
+  }
+}
+
+proof fn removal_keeps_a_time(after: Timeline, before: Timeline, first: Int, last: Int, time: Int) {
+  require after.lacks_run(before, first, last, time)
+  claim after.is_same_at(time, before)
+  claim if before.is_ready(time) { after.is_ready(time) }
+  claim after.track_to_skip(time) == before.track_to_skip(time)
+
+  removal_keeps_the_totals(after, before, first, last, after.slots.size, time)
+  prove max(after.end(), time) == max(before.end(), time)
+}
+
+proof fn removal_keeps_the_rest(
+  after: Timeline,
+  before: Timeline,
+  first: Int,
+  last: Int,
+  from: Int,
+) {
+  require after.lacks_run(before, first, last, from)
+  claim after.is_same_from(from, before)
+
+  prove every time: Int {
+    if time >= from {
+      after.is_same_at(time, before)
+        and (after.is_ready(time) or not before.is_ready(time))
+        and after.track_to_skip(time) == before.track_to_skip(time)
+    }
+  } by {
+    removal_keeps_a_time(after, before, first, last, time)
+  }
+}
+
+proof fn same_from_chains(last: Timeline, middle: Timeline, first: Timeline, from: Int) {
+  require last.is_same_from(from, middle), middle.is_same_from(from, first)
+  claim last.is_same_from(from, first)
+}

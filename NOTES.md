@@ -1,9 +1,10 @@
 # Notes
 
 ## Open questions about the spec
-1. Should the volume glide if the music ends exactly at the first frame that can be changed? No track
-   sounds there, so the change is made at once. If a track is then queued to start on that frame, the
-   volume steps where the two tracks join. Rule 8 is read as being about two frames of one track.
+1. Should the volume glide if the music ends exactly at the first frame that can be changed? No
+   track sounds there, so the change is made at once. If a track is then queued to start on that
+   frame, the volume steps where the two tracks join. Rule 8 is read as being about two frames of
+   one track.
 
 ## Rules that must always hold
 1. With any settings, sound inside the speaker's safety margin is never rewritten.
@@ -32,16 +33,17 @@
 - When a stall outlasts the buffer, or comes before the first fill, the speaker plays silence and
   the music keeps its place in time, since a class runs by the clock. What fell in the gap is lost,
   even a whole announcement.
-- A glide starts from the volume of the frame before it, and its first frame takes the first step. At
-  time 0, or if no track sounds at the first frame that can be changed, the change is made at once,
-  and a glide that then starts on the same frame starts from that new volume.
+- A glide starts from the volume of the frame before it, and its first frame takes the first step.
+  At time 0, or if no track sounds at the first frame that can be changed, the change is made at
+  once, and a glide that then starts on the same frame starts from that new volume.
 - Setting the latest volume again changes nothing, and reports the first frame that can be changed.
 - If a glide begins by retracing the one before it, its report gives the first frame whose volume
   differs. That holds even if both start on the same frame, or the music ends before they part.
 - Only a skip that lands after the first frame that its track plays, and before its end, makes a
   mix. A track that's dropped whole is never heard, and other tracks join with no fade.
 - In a mix, the skipped track fades from whatever share it had, until that's 0 or its frames run
-  out. It can't be skipped again, its beats don't count, and a newly queued track doesn't wait for it.
+  out. It can't be skipped again, its beats don't count, and a newly queued track doesn't wait for
+  it.
 - The rise belongs to the queue and not to one track. So a track that starts during it, even after a
   gap, starts at the share that the rise has got to.
 - Fades and glides run by the clock, through silence and through a dropout.

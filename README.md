@@ -36,13 +36,13 @@ time passes only when you call `play`.
 |-|-|
 | `Track(rate, frames, beats)` | Makes a track with beats at the given frames. Its copies share their memory. |
 | `Track.with_tempo(rate, frames, bpm, first_beat)` | Makes one with a steady tempo. `first_beat` is 0 if it's left out. |
-| `fill()` | Renders until the ring is full, and lets go of the tracks that have been played. |
+| `fill()` | Renders until the ring is full, and lets go of the tracks that have been played or have faded. |
 | `play(edit out)` | Plays the next frames, and returns how many were missing because the ring ran dry. |
 | `enqueue(track)` | Adds a track to the queue. It fails if the sample rate isn't the player's. |
-| `set_volume(percent)` | Changes the volume, from 0 to 100, just after the margin. |
+| `set_volume(percent)` | Moves to a volume from 0 to 100, starting just after the margin. |
 | `skip()` | Moves to the next track on the first beat that can be changed, within two seconds of the margin. It fails if there's no track left to skip. |
-| `stretches()` | Says which track and position each stretch of buffered music came from. |
-| `now()`, `buffered()`, `remaining()` | Count the frames that have been played, that are in the ring, and that are left until the music runs out. |
+| `stretches()` | Says which track and position each stretch of buffered music came from. They're in queue order, and overlap in a mix. |
+| `now()`, `buffered()`, `remaining()` | Count the frames that have been played, that are in the ring, and that are left until the music runs out, fades included. |
 
 `enqueue`, `set_volume` and `skip` return a `Report`: the `time` at which the command takes effect,
 the `delay` until then, and how many frames were `redone`. A later skip may bring a queued track
@@ -54,27 +54,85 @@ isn't a setting. If the next beat is further away, as in a long intro, break or 
 lands on the first frame that can be changed. So it can fall between beats that are marked more than
 two seconds apart.
 
+## Mixing
+Without these two settings, a volume change is a step and a skip is a cut, and either may click.
+
+| Setting | What it does |
+|-|-|
+| `fade` | The frames that a whole fade takes, from 0 to 1,000,000. The default, 0, acts as 1. |
+| `match_beats` | Has the track that starts a mix enter at its first marked beat, if that's at most two seconds in. It's off by default. |
+
+```stet
+import gym/rewind { Frame, Player, Settings, Track }
+
+fn main() {
+  // A fade takes two seconds.
+  var player = Player(
+    Settings { sample_rate: 48_000, depth: 480_000, margin: 960, fade: 96_000, match_beats: true },
+  )
+
+  decoded = List.filled(48_000 * 60, Frame { left: 1000, right: 1000 })
+  player.enqueue(Track.with_tempo(48_000, decoded, 120.0))
+  player.enqueue(Track.with_tempo(48_000, decoded, 120.0, first_beat: 7_000))
+  player.fill()
+
+  Console.print("the mix begins at {player.skip().time}")  // 24000, which is the next beat
+  for stretch in player.stretches() { Console.print("{stretch}") }
+  // Stretch { start: 0, end: 119999, track_number: 0, position: 0 }
+  // Stretch { start: 24000, end: 480000, track_number: 1, position: 7000 }
+
+  player.set_volume(50)  // Half of the range takes half of a fade, which is one second.
+}
+```
+
+A skip that lands partway through a track makes a mix. That track plays on while its share of the
+sound falls by 1/`fade` a frame, and the share of the rest of the queue rises from 0 as fast. A
+track that's fading out can't be skipped again, and a newly queued one doesn't wait for it. Tracks
+that simply follow each other join with no fade.
+
+The volume glides by 100/`fade` points a frame, from wherever it has got to. At time 0, or in
+silence, it changes at once. If a glide begins by retracing one that's under way, its report gives
+the first frame whose volume comes out differently.
+
 NOTES.md has the edge cases. demo/main.stet is a longer example, and bench/main.stet times an hour's
 class. With ten seconds buffered at 48 kHz, a command takes about 0.3 ms on an x86-64 server, and
-filling and playing a second of sound takes about 0.05 ms.
+filling and playing a second of sound takes about 0.05 ms. Each second of a fade or a glide that's
+rendered adds 0.5 to 1 ms.
 
 ## What's proved
 The sound:
 - No call rewrites a frame inside the safety margin, throws away buffered sound or changes the
   settings.
-- The sound before a command's reported time is unchanged. From that time on, it's the queued
-  tracks' own frames at the current volume, whether it was buffered before the command or after.
+- The sound before a command's reported time is unchanged. From that time on, it's the mix
+  of the queued tracks at the gliding volume, whether it was buffered before the command or after.
 - `fill` and `play` never change what's still to be heard. `play` gives exactly that sound while the
   buffer lasts, and then silence, which it counts.
-- A volume change takes effect at the first frame that can be changed.
-- A scaled sample is within one step of the exact product. Volume 100 is exact, and 0 is silent.
+- Outside fades and glides, the sound is a track's own frames at the volume, and each sample is
+  within one step of the exact product. Volume 100 is exact, and 0 is silent.
+
+Fades and glides (mostly in mix_rules.stet):
+- Each sample is within two steps of the sum of each track's sample times its share, times the
+  volume. The shares never add up to more than 1, so a mix never clips.
+- While a track sounds, its share moves by at most 1/`fade` a frame. It's never cut off from a
+  larger share than that, unless its frames run out.
+- From the first frame that can be changed, the volume moves 100/`fade` points a frame until it's at
+  the latest value. A change starts from the volume that was reached, and its report gives the first
+  frame that differs. At time 0 or in silence it's made at once, and the same value changes nothing.
+- A skip makes a mix just when it lands partway through a track. That track then loses 1/`fade` a
+  frame, the rest of the queue gains as much from 0, and earlier fades go on as they were. After any
+  other skip, no more of that track is heard.
+- With a fade of 0 or 1, only one track sounds at a time, in full, and a volume change takes effect
+  whole at the first frame that can be changed.
 
 Skips and beats:
 - `enqueue` puts a track's own frames and beats in the queue, and they stay together through every
   later call. A track's start and end count as beats. So does every frame of a track that has none,
   and any frame that's more than two seconds before its track's next beat.
 - A skip lands on the first beat that can be changed, and never passes over one. It takes out the
-  rest of one track, and the next one starts there from its first frame.
+  rest of one track's turn, and the next one starts there.
+- A track enters at its first frame, unless beats are matched, it starts on a mix's first frame, and
+  its first marked beat is at most two seconds in. Then it enters at that beat.
+- A queued track starts at the first frame that can be changed and isn't another track's turn.
 - No skip's delay is more than the safety margin plus two seconds.
 - A skip ends the track that's due at the first frame that can be changed, or the one after the last
   track that was skipped, whichever is later. It's refused only if there's no such track. So two
@@ -86,20 +144,21 @@ Skips and beats:
 
 What it reports:
 - A command renders again exactly the buffered frames that it affects, and `redone` counts them. A
-  frame is affected if its place in the queue changes, or if the volume does while a track is
-  playing there. `fill` renders only the frames that it adds. The count is of the frames passed to
-  the ring's two writing methods, so it isn't a limit on a call's time.
+  frame is affected if its place in the queue or a track's share changes, or if the volume does
+  while a track sounds there. `fill` renders only the frames that it adds. The count is of the
+  frames passed to the ring's two writing methods, so it isn't a limit on a call's time.
 - `delay_frames` is the distance from the speaker to the reported time, and `delay` is the same at
   the player's sample rate, rounded down to a microsecond.
-- `stretches` lists all the buffered music and nothing else, in order, with one stretch for each
-  track. Each frame in the ring, even in the margin, is the one that it names, at some volume.
+- `stretches` lists all the buffered music and nothing else, in queue order, with one stretch for
+  each track. Each frame in the ring, even in the margin, is the mix of those that it names, at some
+  volume.
 - `remaining` ends on the last frame of music, and is 0 if there's none left. From the margin until
   then, the music has no gap.
 
 Running it:
 - `fill`, `play`, `set_volume` and `skip` never allocate. That's checked for this package's native
   code, and not again in an importer's program. They and `enqueue` always come to an end.
-- After a `fill`, the player holds no track that has been played.
+- After a `fill`, the player holds no track that has been played or has faded.
 - Making a track or a player never panics. Nor does any of a player's calls, while what it has
   played and queued comes to less than 36,000 years and 2^56 frames (proved.stet). That leaves out
   running out of memory, and an argument that's outside its range, such as a volume of 110. The
@@ -108,8 +167,10 @@ Running it:
 ## What's only tested
 - A whole class. The proofs take one call at a time, apart from the two quick skips.
   tests/foresight.tests compares random classes with a plain renderer that knows every command in
-  advance. test/hour.stet checks each frame and each skip's beat in a full-size hour, at three
-  tempos and with two long intros.
+  advance, with and without fades and matched beats. It also checks that the volume never jumps
+  while a track sounds, over a whole class. test/hour.stet checks each frame and each skip's beat in
+  a full-size hour, at three tempos and with two long intros. test/long_mixes.stet checks each frame
+  of the longest fade, with many tracks fading at once, and with a million queued.
 - What `with_tempo` does with a tempo outside those limits, such as 0, and that each of its beats is
   on the very nearest frame. The tests include songs of seven minutes.
 - The reason that a refusal gives, and its message.

@@ -122,7 +122,6 @@ pub proof fn blend_is_near(left: Int, right: Int, level: Int, steps: Steps) {
   sample_is_near(right, level, steps)
 }
 
-// The blend, the gain and the product are each rounded by at most half a step.
 proof fn sample_is_near(total: Int, level: Int, steps: Steps) {
   require fits(total, steps), 0 <= level <= 100 * steps
   claim is_mixed(
@@ -136,14 +135,15 @@ proof fn sample_is_near(total: Int, level: Int, steps: Steps) {
   gain = gain_at(level, steps)
   scaled = scale_sample(sample, gain)
   whole = 100 * steps
+
+  // The blend is rounded by at most half a step.
   prove -steps <= 2 * (sample * steps - total) <= steps
-  prove -whole <= 2 * (gain * whole - level * unit_gain) <= whole
-  prove -unit_gain <= 2 * (scaled * unit_gain - sample * gain) <= unit_gain
+
+  // So are the gain and the product, which puts the scaled blend within one step.
   product_bound(2 * (gain * whole - level * unit_gain), whole, sample, unit_gain)
-  product_bound(2 * (scaled * unit_gain - sample * gain), unit_gain, whole, whole)
   prove -whole <= scaled * whole - sample * level <= whole
+
   product_bound(scaled * whole - sample * level, whole, steps, steps)
-  product_bound(sample * steps - total, steps, level, whole)
 }
 
 proof fn product_bound(a: Int, a_limit: Int, b: Int, b_limit: Int) {

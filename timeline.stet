@@ -67,7 +67,7 @@ pub type Timeline {
   }
   claim every slot in @slots { slot.number < @next_number }
 
-// The output from `start` until just before `end` comes from one track, beginning at its frame
+// One track sounds in the output from `start` until just before `end`, beginning at its frame
 // `position`. Tracks are numbered from 0, in the order that they were queued.
 pub data Stretch { start: Int, end: Int, track_number: Int, position: Int }
 
@@ -103,7 +103,6 @@ pub fn Timeline.music_end(self) -> Int {
 
   var end: Int = @slots.last_where(slot => slot.start < slot.end)?.end else 0
   for index, slot in @slots[..@count_ended(@last_mix)] {
-    invariant end == 0 or @has_sound_at(end - 1)
     invariant every other in @slots { other.start == other.end or other.end <= end }
     invariant every i in 0..index {
       @slots[i].start == @slots[i].end or @slots[i].stop(@steps) <= end
@@ -157,7 +156,6 @@ pub fn Timeline.append(edit self, take track: Track, earliest: Size) -> Size {
 // A beat that's partway through the track makes a mix.
 pub fn Timeline.skip(edit self, earliest: Size) -> Cut? {
   spec before = old self
-
   spec number = before.track_to_skip(earliest)
 
   proved require @is_ready(earliest)
@@ -289,13 +287,12 @@ pub fn Timeline.mix(self, start: Size, edit out: [Frame]) {
   }
 
   for i in 0..out.size {
-    invariant every done in 0..i { out[done] == @frame_at(start + done) }
-
     proof totals_fit(self, @slots.size, start + i)
     out[i] = blends[i].frame(@steps)
   }
 }
 
+// Adds a run of slots to blends that hold all the earlier ones.
 fn Timeline.add_tracks(self, first: Int, last: Int, start: Size, edit blends: [Blend]) {
   proved require 0 <= first <= last <= @slots.size
   proved require every i in 0..blends.size { @is_blend_of(blends[i], first, start + i) }
@@ -309,9 +306,6 @@ fn Timeline.add_tracks(self, first: Int, last: Int, start: Size, edit blends: [B
     }
 
     @slots[index].add_to(edit blends, start, @steps)
-    prove every i in 0..blends.size { @is_blend_of(blends[i], index + 1, start + i) } by {
-      one_more(@slots, index, start + i, @steps)
-    }
   }
 }
 
@@ -320,14 +314,6 @@ fn Slot.add_to(self, edit blends: [Blend], start: Size, steps: Steps) {
   claim every i in 0..blends.size { @is_added(blends[i], (old blends)[i], start + i, steps) }
 
   for time in max(@start, start)..min(@stop(steps), start + blends.size) {
-    invariant every i in 0..blends.size {
-      if start + i < time {
-        @is_added(blends[i], (old blends)[i], start + i, steps)
-      } else {
-        blends[i] == (old blends)[i]
-      }
-    }
-
     frame = @track.frames[@position_at(time)]
     share = @share_at(time, steps)
     blends[time - start].left += frame.left * share
@@ -355,6 +341,7 @@ pub fn Timeline.forget_before(edit self, time: Int) {
   // A track may finish fading before one that was skipped earlier, so this may take several runs.
   var end = @count_ended(time)
   while end > 0 {
+    // Only tracks that are silent from `time` on have gone.
     invariant end <= @slots.size and @is_same_from(time, old self)
     invariant every i, slot in @slots {
       if i < end { slot.end <= time } else { slot.stop(@steps) > time }
@@ -366,7 +353,6 @@ pub fn Timeline.forget_before(edit self, time: Int) {
     spec before = self
     @slots.remove_range(sounding + 1, end)
     proof removal_keeps_the_rest(self, before, sounding + 1, end, time)
-    proof same_from_chains(self, before, old self, time)
     end = sounding
   }
 }

@@ -104,9 +104,6 @@ proof fn cut_passes(after: Timeline, before: Timeline, index: Int, beat: Int, re
   require after.is_cut_of(before, index, beat, removed)
   claim after.has_passed(before.slots[index].number, beat, before)
   claim before.is_rest_of_track(beat, beat + removed - after.position_at(beat))
-
-  prove after.end() == before.end() - removed
-  prove after.position_at(beat) == removed - (before.slots[index].end - beat)
 }
 
 // Whether a time is a track's first beat from `earliest` on.
@@ -120,8 +117,6 @@ proof fn cut_is_prompt(timeline: Timeline, index: Int, beat: Int, earliest: Int)
   require timeline.is_ready(earliest), timeline.is_next_to_skip(index, earliest)
   require timeline.slots[index].is_first_beat(beat, earliest)
   claim timeline.is_first_beat(beat, earliest)
-
-  prove every t in earliest..beat { not timeline.is_beat(t) } by { prove timeline.has_music_at(t) }
 }
 
 proof fn cut_stays_ready(
@@ -146,7 +141,6 @@ proof fn cut_stays_ready(
   cut_moves_the_queue(after, before, index, beat, removed)
   prove every t in earliest..after.end() { after.has_music_at(t) } by {
     prove before.has_music_at(if t < beat { t } else { t + removed })
-    prove after.origin_at(t) is not none
   }
 }
 
@@ -179,12 +173,9 @@ proof fn removal_keeps_the_totals(
   decreases count
 
   if count == first {
-    totals_agree(after.slots, before.slots, first, time, after.steps)
     silent_run(before.slots, first, last, time, after.steps)
   } else {
     removal_keeps_the_totals(after, before, first, last, count - 1, time)
-    one_more(after.slots, count - 1, time, after.steps)
-    one_more(before.slots, count - 1 + last - first, time, after.steps)
   }
 }
 
@@ -217,9 +208,4 @@ proof fn removal_keeps_the_rest(
   } by {
     removal_keeps_a_time(after, before, first, last, time)
   }
-}
-
-proof fn same_from_chains(last: Timeline, middle: Timeline, first: Timeline, from: Int) {
-  require last.is_same_from(from, middle), middle.is_same_from(from, first)
-  claim last.is_same_from(from, first)
 }

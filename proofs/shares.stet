@@ -34,10 +34,7 @@ proof fn silent_run(slots: [Slot], first: Int, last: Int, time: Int, steps: Int)
   claim totals(slots[..last], time, steps) == totals(slots[..first], time, steps)
   decreases last
 
-  if last > first {
-    silent_run(slots, first, last - 1, time, steps)
-    one_more(slots, last - 1, time, steps)
-  }
+  if last > first { silent_run(slots, first, last - 1, time, steps) }
 }
 
 // Tracks whose turns are over leave room for a rise that began after they were skipped. Each one
@@ -57,7 +54,6 @@ proof fn fades_leave_room(timeline: Timeline, count: Int, mix: Int, time: Int) {
 
   if count > 0 {
     slot = slots[count - 1]
-    one_more(slots, count - 1, time, timeline.steps)
     fades_leave_room(
       timeline,
       count - 1,
@@ -98,7 +94,6 @@ proof fn heard_alone(timeline: Timeline, index: Int, time: Int) {
 
   totals_fit(timeline, index, time)
   totals_fit(timeline, index + 1, time)
-  one_more(slots, index, time, timeline.steps)
   silent_run(slots, index + 1, slots.size, time, timeline.steps)
   blend_of_one(slots[index].frame_at(time), timeline.steps)
 }
@@ -128,7 +123,6 @@ pub proof fn silent_without_tracks(timeline: Timeline, time: Int) {
   claim timeline.frame_at(time) == silence
 
   silent_run(timeline.slots, 0, timeline.slots.size, time, timeline.steps)
-  blend_of_one(silence, timeline.steps)
 }
 
 spec fn Slot.agrees_at(self, other: Slot, time: Int, steps: Int) -> Bool {

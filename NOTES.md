@@ -1,10 +1,9 @@
 # Notes
 
 ## Open questions about the spec
-1. Should the volume glide if the music ends exactly at the first frame that can be changed? No
-   track sounds there, so the change is made at once. If a track is then queued to start on that
-   frame, the volume steps where the two tracks join. Rule 8 is read as being about two frames of
-   one track.
+1. Is it right to refuse to remove a track that starts inside the safety margin? The ticket says
+   that any track which the speaker hasn't begun can be removed. But that track's first frames can't
+   be rewritten (rule 1), so they would be heard (rule 10). It's refused as too late.
 
 ## Rules that must always hold
 1. With any settings, sound inside the speaker's safety margin is never rewritten.
@@ -12,14 +11,18 @@
    had been known in advance.
 3. A skip lands on the first beat that can still be changed, and never passes over one.
 4. A command redoes only the sound that it affects.
-5. The delay that a command reports is the delay that the class hears, except that a later skip may
-   bring a queued track forward or drop it, and a later volume change may overtake a glide.
+5. The delay that a command reports is the delay that the class hears, except that a later skip or
+   removal may bring a place in the queue forward or drop its track, and a later volume change may
+   overtake a glide.
 6. A stall that is no longer than the buffered sound is never heard, and no command makes the buffer
    shallower.
 7. No skip's delay is more than the safety margin plus two seconds.
 8. While a track sounds, its share never moves by more than 1/F between two frames, nor the volume
    by more than 100/F, however commands overlap. F is the fade, or 1 if that's 0.
 9. The tracks' shares never add up to more than 1, so a mix never clips.
+10. No frame of a removed track is ever heard.
+11. The other tracks play in their order, and a removal leaves no gap between them.
+12. Every track keeps its number, and no number is used twice.
 
 ## Other rules
 - A track's start and end count as beats, so one that can still be kept from starting is dropped
@@ -29,13 +32,21 @@
   otherwise lands on that frame. Two seconds is twice the player's sample rate, and isn't a setting.
 - A skip ends the track that's due at the first frame that can be changed, even if the audible one
   ends inside the margin. If that track has been skipped already, it ends the next that hasn't, so
-  two presses skip two tracks.
+  two presses skip two tracks. It never spends a press on a removed track.
+- A track can be removed if it hasn't been skipped or removed, and starts at or after the first
+  frame that can be changed. So it's too late for one that began in a dropout. A refusal changes
+  nothing.
+- A removal reports the frame on which the track would have started, and the next one starts there.
+  It makes no mix, and leaves waiting skips, fades and glides as they are.
 - When a stall outlasts the buffer, or comes before the first fill, the speaker plays silence and
   the music keeps its place in time, since a class runs by the clock. What fell in the gap is lost,
   even a whole announcement.
 - A glide starts from the volume of the frame before it, and its first frame takes the first step.
   At time 0, or if no track sounds at the first frame that can be changed, the change is made at
   once, and a glide that then starts on the same frame starts from that new volume.
+- If the music ends exactly at the first frame that can be changed, a volume change is made at once,
+  even if a track is then queued to start there. So the volume may step where those two tracks join,
+  and rule 8 is about two frames of one track.
 - Setting the latest volume again changes nothing, and reports the first frame that can be changed.
 - If a glide begins by retracing the one before it, its report gives the first frame whose volume
   differs. That holds even if both start on the same frame, or the music ends before they part.
@@ -49,7 +60,7 @@
 - Fades and glides run by the clock, through silence and through a dropout.
 - With Match beats, only a track that starts on a mix's very first frame enters at its first marked
   beat, if that's at most two seconds in. It may be queued after the skip, or brought there by a
-  second press. A fade of 0 still makes a mix for this purpose.
+  second press or a removal. A fade of 0 still makes a mix for this purpose.
 - A margin as large as the depth is accepted, since each report tells the true delay. Nothing can
   then be redone, so each command waits for all the buffered sound.
 - A player has one owner and no lock, since the speaker is simulated.

@@ -41,13 +41,18 @@ time passes only when you call `play`.
 | `enqueue(track)` | Adds a track to the queue. It fails if the sample rate isn't the player's. |
 | `set_volume(percent)` | Moves to a volume from 0 to 100, starting just after the margin. |
 | `skip()` | Moves to the next track on the first beat that can be changed, within two seconds of the margin. It fails if there's no track left to skip. |
+| `remove(track_number)` | Takes a track out of the queue, and the next one starts where it would have. It fails if there's no such track, if it has been skipped or removed, or if it's too late. |
 | `stretches()` | Says which track and position each stretch of buffered music came from. They're in queue order, and overlap in a mix. |
 | `now()`, `buffered()`, `remaining()` | Count the frames that have been played, that are in the ring, and that are left until the music runs out, fades included. |
 
-`enqueue`, `set_volume` and `skip` return a `Report`: the `time` at which the command takes effect,
-the `delay` until then, and how many frames were `redone`. A later skip may bring a queued track
-forward, or drop it. A Player has one owner and no lock, so make its calls one at a time. Call
-`fill` before the first `play`, since music that isn't buffered in time is lost.
+`enqueue`, `set_volume`, `skip` and `remove` return a `Report`: the `time` at which the command
+takes effect, the `delay` until then, and how many frames were `redone`. A later skip or removal may
+bring a queued track forward, or drop it. A Player has one owner and no lock, so make its calls one
+at a time. Call `fill` before the first `play`, since music that isn't buffered in time is lost.
+
+Tracks are numbered from 0 in the order that they were queued, as the stretches show, and a removal
+changes no track's number. Its report gives the frame on which the track would have started. It's
+too late once that frame is inside the margin, has been played or was lost in a dropout.
 
 A skip waits at most two seconds beyond the margin, which is twice the sample rate in frames, and
 isn't a setting. If the next beat is further away, as in a long intro, break or outro, the skip

@@ -66,6 +66,14 @@ NothingToSkip is Shown {
   fn text(self) -> Text { "there's no track left to skip" }
 }
 
+// No track has the number, or it has been skipped or removed, or it starts before the sound can be
+// changed.
+pub data NotRemovable { track_number: Int }
+
+NotRemovable is Shown {
+  fn text(self) -> Text { "track {@track_number} isn't waiting in the queue" }
+}
+
 pub type Player {
   pub readonly sample_rate: SampleRate,
   pub readonly volume: Volume = 100,  // The latest to be set, which a glide may not have reached.
@@ -206,8 +214,8 @@ pub fn Player.play(edit self, edit out: [Frame]) -> Int {
   @ring.play(edit out)
 }
 
-// Adds a track to the end of the queue. The report says when it starts, unless a later skip brings
-// that forward. It doesn't wait for tracks that are fading out.
+// Adds a track to the end of the queue. The report says when it starts, unless a later skip or
+// removal brings that forward. It doesn't wait for tracks that are fading out.
 pub fn Player.enqueue(edit self, take next: Track) -> ignorable Report fails WrongSampleRate {
   spec before = old self
 
@@ -346,6 +354,19 @@ pub fn Player.skip(edit self) -> ignorable Report fails NothingToSkip {
   // If the beat is the track's own end, it ends when it would have anyway.
   if removed == 0 { return @report(time, 0) }
   @report(time, redo(edit @ring, @timeline, @glide, time, old_end))
+}
+
+// Takes a track out of the queue, given its number as the stretches show it. The next one starts
+// where it would have, which is the time that's reported. It's too late once the track's first
+// frame is inside the safety margin.
+pub fn Player.remove(edit self, track_number: Int) -> ignorable Report fails NotRemovable {
+  claim terminates
+  claim never allocates
+
+  old_end = @timeline.end()
+  start = @timeline.remove(track_number, @ring.first_changeable())
+    else fail NotRemovable { track_number }
+  @report(start, redo(edit @ring, @timeline, @glide, start, old_end))
 }
 
 fn Player.report(self, time: Int, redone: Int) -> Report {

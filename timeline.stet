@@ -211,6 +211,20 @@ pub fn Timeline.skip(edit self, earliest: Size) -> Cut? {
   Cut { time: beat, removed }
 }
 
+// Takes out a track that starts no sooner than `earliest` and hasn't been skipped, and brings the
+// others forward. Returns when it would have started.
+pub fn Timeline.remove(edit self, number: Int, earliest: Size) -> Size? {
+  index = @slots.partition_point(slot => slot.number < number)
+  slot = try @slots.get(index)
+  if slot.number != number or slot.is_skipped or slot.start < earliest { return none }
+
+  // It's dropped whole, as by a second press, and then its empty slot goes too.
+  start = slot.start
+  _ = @cut(index, start)
+  @slots.remove(index)
+  start
+}
+
 // Ends a track's turn at a time, and returns how far that brings the others forward.
 fn Timeline.cut(edit self, index: Int, beat: Size) -> Int {
   proved require @can_cut(index, beat)

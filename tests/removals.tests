@@ -1,0 +1,135 @@
+// Taking a track out of the queue. A frame is a millisecond.
+import rewind { NotRemovable, NothingToSkip, Player, Report, Track }
+import ./level_tracks {
+  beats_from, level_track, play_until, playing, queued, samples, stretch, timing,
+}
+
+fn track_a() -> Track { level_track(10_000, [0, 250, 500], length: 600) }
+fn track_b() -> Track { level_track(-10_000, [40], length: 300) }
+fn track_c() -> Track { level_track(20_000, beats_from(60, 500)) }
+fn track_d() -> Track { level_track(5000, []) }
+
+// A full player whose speaker is at 100, with no fade and no matched beats.
+fn plain(tracks: [Track]) -> Player { playing(tracks, fade: 0, match_beats: false) }
+
+fn check_refused(edit player: Player, track_number: Int) {
+  before = (player.stretches(), player.remaining(), player.buffered())
+  expect player.remove(track_number) fails NotRemovable { .. }
+  expect (player.stretches(), player.remaining(), player.buffered()) == before
+}
+
+test "the next track starts where a removed one would have, with no mix, and keeps its number" {
+  (fade, match_beats) = each((0, false), (100, true))
+  var player = playing([track_a(), track_b(), track_c()], fade, match_beats)
+  expect player.remove(1) == Report { time: 600, delay_frames: 500, delay: 500ms, redone: 500 }
+  expect samples(player, [599, 600]) == [10_000, 20_000]
+  expect player.stretches() == [stretch(0, 100, 600, 100), stretch(2, 600, 1100, 0)]
+  expect player.remaining() == 5500
+
+  expect player.enqueue(track_d()).time == 5600
+  play_until(edit player, 5600)
+  expect player.stretches() == [stretch(3, 5600, 6600, 0)]
+}
+
+test "removing a track that's beyond the buffer redoes nothing" {
+  var player = plain([track_a(), track_c(), track_b()])
+  stretches = player.stretches()
+  expect player.remaining() == 5800
+  expect timing(player.remove(2)) == (5600, 0)
+  expect player.stretches() == stretches and player.remaining() == 5500
+}
+
+test "removing the last track leaves silence, and its number isn't used again" {
+  var player = plain([track_a(), track_b()])
+  expect timing(player.remove(1)) == (600, 300)
+  expect samples(player, [599, 600, 899, 1099]) == [10_000, 0, 0, 0]
+  expect player.remaining() == 500
+
+  expect timing(player.enqueue(track_c())) == (600, 500)
+  expect player.stretches()[1..] == [stretch(2, 600, 1100, 0)]
+}
+
+test "a track that's playing, or a number that no track has, is refused" {
+  var player = plain([track_a(), track_b(), track_c()])
+  check_refused(edit player, each(0, 3, -1, Int.min_value(), Int.max_value()))
+}
+
+test "a track can't be removed twice" {
+  var player = plain([track_a(), track_b(), track_c()])
+  player.remove(1)
+  check_refused(edit player, 1)
+  expect player.remove(1) fails NotRemovable { track_number: 1 }
+}
+
+test "a track that has been skipped can't be removed" {
+  var player = plain([track_a(), track_b(), track_c()])
+  player.skip()
+  player.skip()
+  check_refused(edit player, 1)
+}
+
+test "a track that's over can't be removed" {
+  var player = plain([track_a(), track_b(), track_c()])
+  play_until(edit player, 1000)
+  check_refused(edit player, 1)
+}
+
+test "a track can be removed until its first frame is inside the margin" {
+  var player = plain([track_a(), track_b(), track_c()]), later = copy player
+  play_until(edit player, 580)
+  expect player.remove(1) == Report { time: 600, delay_frames: 20, delay: 20ms, redone: 980 }
+
+  play_until(edit later, each(581, 600))
+  check_refused(edit later, 1)
+}
+
+test "a track that began in a dropout can't be removed, but one that's due as it ends can" {
+  var player = queued([track_a(), track_b(), track_c()], fade: 0), later = copy player
+  var out = List.filled(601, rewind.silence)
+  expect player.play(edit out[..600]) == 600
+  expect timing(player.remove(1)) == (600, 0)
+  expect samples(player, [600]) == [20_000]
+
+  expect later.play(edit out) == 601
+  check_refused(edit later, 1)
+}
+
+test "a skip spends no press on a removed track" {
+  var player = plain([track_a(), track_b(), track_c(), track_d()])
+  expect timing(player.remove(2)) == (900, 200)
+  expect player.skip().time == 250
+  expect player.stretches()
+    == [stretch(0, 100, 250, 100), stretch(1, 250, 550, 0), stretch(3, 550, 1100, 0)]
+
+  expect player.skip().time == 250
+  expect player.stretches() == [stretch(0, 100, 250, 100), stretch(3, 250, 1100, 0)]
+
+  expect player.skip().time == 250
+  expect player.stretches() == [stretch(0, 100, 250, 100)]
+  expect player.skip() fails NothingToSkip {}
+}
+
+test "the next track takes a removed one's place on a mix's first frame" {
+  var player = playing([track_a(), track_b(), track_c()])
+  expect player.skip().time == 250
+  expect timing(player.remove(1)) == (250, 850)
+  expect player.stretches() == [stretch(0, 100, 349, 100), stretch(2, 250, 1100, 60)]
+  expect player.remaining() == 5090
+  expect samples(player, [249, 250, 299, 349]) == [10_000, 10_100, 15_000, 20_000]
+}
+
+test "a fade and a glide go on when the track that was to rise under them is removed" {
+  var player = playing([track_a(), track_b()], fade: 1000)
+  player.skip()
+  player.set_volume(0)
+  expect timing(player.remove(1)) == (250, 260)
+  expect player.stretches() == [stretch(0, 100, 600, 100)]
+  expect samples(player, [219, 319, 519]) == [9000, 7440, 4380]
+}
+
+test "the first track can be removed before the first fill" {
+  var player = queued([track_a(), track_b()], fade: 0, match_beats: false)
+  expect timing(player.remove(0)) == (0, 0)
+  player.fill()
+  expect player.stretches() == [stretch(1, 0, 300, 0)]
+}

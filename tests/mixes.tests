@@ -55,6 +55,13 @@ test "a volume that's set in silence is there at once, and a glide on that frame
   expect samples(player, [120, 149, 150]) == [4100, 7000, 7000]
 }
 
+test "a volume is there at once if the music ends on the first frame that can be changed" {
+  var player = playing([level_track(10_000, [], length: 120)])
+  expect timing(player.set_volume(40)) == (120, 0)
+  expect player.enqueue(track_a()).time == 120
+  expect samples(player, [119, 120]) == [10_000, 4000]
+}
+
 test "a glide runs on through a dropout" {
   var player = playing([track_a()], fade: 10_000), out = List.filled(2019, rewind.silence)
   player.set_volume(0)

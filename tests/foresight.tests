@@ -17,7 +17,10 @@ fn Song.beats(self) -> List<Int> {
   List.filled_by(@last_frame + 1, i => i).filter(position => @has_beat_at(position))
 }
 
-data Queued { song: Song, from: Int, cut_at: Int? = none }
+data Queued { song: Song, from: Int, cut_at: Int? = none, is_removed: Bool = false }
+
+fn Queued.is_gone(self) -> Bool { @cut_at is not none or @is_removed }
+
 data Origin { number: Int, position: Int }
 
 // Levels are multiples of 100, so that every percentage of one is exact.
@@ -59,7 +62,7 @@ fn Script.instants(self, until: Int) -> List<Instant> {
     time = instants.size
     var is_mix = false
     while @queue.get(number) is some(queued) and time >= queued.from {
-      is_over = not @has_frame(Origin { number, position })
+      is_over = queued.is_removed or not @has_frame(Origin { number, position })
       if not is_over and queued.cut_at != time { break }
       if has_started and not is_over {
         fading.push(Voice { origin: Origin { number, position }, share: rise })
@@ -132,7 +135,8 @@ fn Script.is_beat(self, origin: Origin?) -> Bool {
   position == 0 or next == position or next - position > 2 * @rate or song.beats().is_empty()
 }
 
-type Step = enqueue(Song) | set_volume(Volume) | skip | fill | play(Count)
+// A removal counts back from the next number to be given, so it may name no track.
+type Step = enqueue(Song) | set_volume(Volume) | skip | remove(Count) | fill | play(Count)
 
 data Class {
   settings: Settings,
@@ -176,7 +180,7 @@ fn Class.run(edit self, step: Step) {
     }
     :skip => {
       var number = before[earliest].origin?.number else @script.queue.size, beat = earliest
-      while @script.queue.get(number) is some(queued) and queued.cut_at is not none { number += 1 }
+      while @script.queue.get(number) is some(queued) and queued.is_gone() { number += 1 }
       while not @script.is_beat(before[beat].origin) { beat += 1 }
       if number == @script.queue.size {
         expect @player.skip() fails rewind.NothingToSkip {}
@@ -185,6 +189,17 @@ fn Class.run(edit self, step: Step) {
         @script.queue[number].cut_at = beat
         @check(report, beat, before)
         expect report.delay_frames <= @settings.margin + 2 * rate
+      }
+    }
+    :remove(back) => {
+      number = @script.queue.size - back
+      start = before.find_where(instant => instant.origin?.number == number)
+      if start is some(time) and time >= earliest and not @script.queue[number].is_gone() {
+        report = @player.remove(number)
+        @script.queue[number].is_removed = true
+        @check(report, time, before)
+      } else {
+        expect @player.remove(number) fails rewind.NotRemovable { .. }
       }
     }
     :fill => {
@@ -279,21 +294,44 @@ test "any steps sound as if they were known in advance" (
   fade: Count,
   steps: List<Step>,
 ) {
+  set_time_limit(120s)
   check_classes(extra_depth + 1, margin, fade, steps)
 }
 
 // Generated lists seldom keep music in the ring for long, and this mix of steps does.
+fn busy_step(edit rng: random.Rng) -> Step {
+  match rng.below(12) {
+    0..=1 => :enqueue(random_song(edit rng))
+    2..=3 => :set_volume(rng.below(5) * 25)
+    4..=5 => :skip
+    6..=8 => :fill
+    else => :play(rng.below(5))
+  }
+}
+
+fn random_song(edit rng: random.Rng) -> Song {
+  beat_bits = u32(rng.below(1 << 17) & rng.below(1 << 17))
+  Song { last_frame: rng.below(17), beat_bits }
+}
+
 test "a busy class sounds as if it was known in advance" (seed: u32) {
   set_time_limit(120s)
   var rng = random.new(seed), steps = List<Step>()
+  for _ in 0..60 { steps.push(busy_step(edit rng)) }
+
+  (depth, margin) = (1 + rng.below(24), rng.below(5))
+  check_classes(depth, margin, rng.below(25), steps)
+}
+
+// It queues more, so that there's often a track to remove and another behind it.
+test "a busy class sounds as if its removed tracks had never been queued" (seed: u32) {
+  set_time_limit(120s)
+  var rng = random.new(seed), steps = List<Step>()
   for _ in 0..60 {
-    beat_bits = u32(rng.below(1 << 17) & rng.below(1 << 17))
-    steps.push(match rng.below(12) {
-      0..=1 => :enqueue(Song { last_frame: rng.below(17), beat_bits })
-      2..=3 => :set_volume(rng.below(5) * 25)
-      4..=5 => :skip
-      6..=8 => :fill
-      else => :play(rng.below(5))
+    steps.push(match rng.below(8) {
+      0 => :enqueue(random_song(edit rng))
+      1..=2 => :remove(rng.below(6))
+      else => busy_step(edit rng)
     })
   }
 

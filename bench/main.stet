@@ -1,5 +1,6 @@
 // Times an hour's class at 48 kHz with ten seconds buffered, and a command every second. It
 // runs once with no optional settings, and once with matched beats and a fade of two seconds.
+// Then it times removals from a short queue and a very long one.
 import rewind { Frame, Player, Settings, Track }
 
 const rate = 48_000
@@ -25,6 +26,22 @@ fn main() {
   plain = Settings { sample_rate: rate, depth: 10 * rate, margin: 2 * block_size }
   time_class(plain)
   time_class(Settings { ..plain, fade: 2 * rate, match_beats: true })
+  time_removals(plain, 21)
+  time_removals(plain, 1_000_000)
+}
+
+// Each removal is of the track that's about to start, so it moves the whole queue and redoes the
+// whole buffer.
+fn time_removals(settings: Settings, queue_size: Int) {
+  var player = Player(settings), times = List<Duration>()
+  player.fill()
+  queued = song(0)
+  for _ in 0..queue_size { player.enqueue(queued) }
+  for number in 0..20 {
+    time_into(edit times, () => { player.remove(number) })
+  }
+
+  print_times("remove, from {queue_size} tracks", times)
 }
 
 fn time_class(settings: Settings) {

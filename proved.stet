@@ -4,16 +4,17 @@ import ./rewind { Frame, Player, Report, Track, Volume }
 // Two presses, with nothing played between them, land on the same beat. From there the class hears
 // the track after next from where it enters, or silence if there's no such track.
 pub fn skip_twice(edit player: Player) -> (Report, Report) {
-  spec first_number = (old player).track_to_skip()
+  spec second_number = (old player).track_after((old player).track_to_skip())
+  spec third_number = (old player).track_after(second_number)
 
-  claim succeeds == (first_number + 2 <= (old player).queued_count())
+  claim succeeds == (second_number < (old player).queued_count())
   claim if succeeds { result.0.time == result.1.time }
   claim if succeeds {
     if player.origin_at(result.1.time) is some(origin) {
-      origin.number == first_number + 2
+      origin.number == third_number
         and origin.position == player.entry_of(origin.track, result.1.time)
     } else {
-      first_number + 2 == player.queued_count()
+      third_number == player.queued_count()
     }
   }
 
@@ -25,7 +26,7 @@ pub fn skip_twice(edit player: Player) -> (Report, Report) {
   (first, player.skip())
 }
 
-pub type Call = enqueue(Track) | set_volume(Volume) | skip | fill | play | inspect
+pub type Call = enqueue(Track) | set_volume(Volume) | skip | remove(Int) | fill | play | inspect
 
 // The player's `must` line allows any `panic` that's written out, so this says when they can't be
 // reached.
@@ -38,6 +39,7 @@ pub fn call_without_panic(edit player: Player, take call: Call, edit out: [Frame
     :enqueue(track) => player.enqueue(track)
     :set_volume(volume) => player.set_volume(volume)
     :skip => player.skip()
+    :remove(number) => player.remove(number)
     :fill => player.fill()
     :play => _ = player.play(edit out)
     :inspect => _ = (player.now(), player.buffered(), player.remaining(), player.stretches())

@@ -128,8 +128,24 @@ pub type Player {
   }
 
   // Only a skip puts the track to skip ahead of the one that's due, and no call takes a skip back.
-  claim every pub method except [skip] {
+  claim every pub method except [skip, remove] {
     @track_to_skip() == max((old self).track_to_skip(), @track_due())
+  }
+
+  // Only a removal loses a track that's still to come.
+  claim every pub method except [remove] {
+    every number in @track_due()..(old self).queued_count() {
+      @holds(number) == (old self).holds(number)
+    }
+  }
+
+  // A track that has gone never comes back, and no other is given its number.
+  claim every pub method {
+    @queued_count() >= (old self).queued_count() and every number: Int {
+      if @holds(number) {
+        (old self).holds(number) or number >= (old self).queued_count()
+      }
+    }
   }
 
 pub fn Player.new(settings: Settings) -> Player {
@@ -335,8 +351,10 @@ pub fn Player.skip(edit self) -> ignorable Report fails NothingToSkip {
   claim succeeds == (before.track_to_skip() < before.queued_count())
   claim if succeeds {
     @timeline.has_passed(before.track_to_skip(), result.time, before.timeline)
-      and @track_to_skip() == before.track_to_skip() + 1
+      and @track_to_skip() == before.track_after(before.track_to_skip())
   }
+
+  claim every number: Int { @track_after(number) == before.track_after(number) }
 
   // That track fades out if the skip lands partway through it, and earlier ones carry on fading.
   claim if succeeds {
@@ -360,6 +378,34 @@ pub fn Player.skip(edit self) -> ignorable Report fails NothingToSkip {
 // where it would have, which is the time that's reported. It's too late once the track's first
 // frame is inside the safety margin.
 pub fn Player.remove(edit self, track_number: Int) -> ignorable Report fails NotRemovable {
+  spec before = old self
+
+  claim succeeds == before.timeline.can_remove(track_number, before.first_changeable())
+  claim if fails { identical(self, before) }
+  claim if succeeds {
+    @timeline.lacks_track(track_number, result.time, before.timeline)
+  }
+
+  claim if succeeds {
+    @obeys(result, before) and @redid_just_the_affected(result, before)
+  }
+
+  // None of the track has been heard, and none of it is left to be.
+  claim if succeeds {
+    every time: Int {
+      @voice_at(track_number, time) is none
+        and (time >= before.first_changeable() or before.voice_at(track_number, time) is none)
+    }
+  }
+
+  // It makes no mix, and leaves the glide and the skips as they are.
+  claim @last_mix() == before.last_mix() and identical(@glide, before.glide)
+  claim @queued_count() == before.queued_count()
+  claim if succeeds {
+    to_skip = before.track_to_skip()
+    @track_to_skip() == if to_skip == track_number { before.track_after(to_skip) } else { to_skip }
+  }
+
   claim terminates
   claim never allocates
 
@@ -508,6 +554,12 @@ pub spec fn Player.track_due(self) -> Int { @timeline.track_at(@first_changeable
 
 // The number of the track that a skip would end, or queued_count() if there's none.
 pub spec fn Player.track_to_skip(self) -> Int { @timeline.track_to_skip(@first_changeable()) }
+
+// Whether a track has been queued, and hasn't been removed, or let go of by a fill.
+pub spec fn Player.holds(self, number: Int) -> Bool { @timeline.holds(number) }
+
+// The next number that's held after one, or queued_count() if there's none.
+pub spec fn Player.track_after(self, number: Int) -> Int { @timeline.track_after(number) }
 
 // Whether a time has the same sound as before, from the same places in the same tracks.
 pub spec fn Player.is_unchanged_at(self, time: Int, before: Player) -> Bool {

@@ -136,6 +136,10 @@ pub fn Timeline.append(edit self, take track: Track, earliest: Size) -> Size {
   }
 
   claim @keeps_tracks_before(before.next_number, before)
+  claim every number: Int {
+    @holds(number) == (before.holds(number) or number == before.next_number)
+  }
+
   claim @is_ready(earliest)
   claim @track_to_skip(earliest) == before.track_to_skip(earliest)
 
@@ -186,7 +190,11 @@ pub fn Timeline.skip(edit self, earliest: Size) -> Cut? {
   }
 
   claim if result is some(cut) {
-    @has_passed(number, cut.time, before) and @track_to_skip(earliest) == number + 1
+    @has_passed(number, cut.time, before) and @track_to_skip(earliest) == before.track_after(number)
+  }
+
+  claim every other: Int {
+    @holds(other) == before.holds(other) and @track_after(other) == before.track_after(other)
   }
 
   claim if result is some(cut) {
@@ -214,14 +222,47 @@ pub fn Timeline.skip(edit self, earliest: Size) -> Cut? {
 // Takes out a track that starts no sooner than `earliest` and hasn't been skipped, and brings the
 // others forward. Returns when it would have started.
 pub fn Timeline.remove(edit self, number: Int, earliest: Size) -> Size? {
+  spec before = old self
+
+  proved require @is_ready(earliest)
+  claim (result is not none) == before.can_remove(number, earliest)
+  claim if result is none { identical(self, before) }
+  claim @next_number == before.next_number
+  claim @has_settings_of(before) and @last_mix == before.last_mix
+  claim if result is some(start) { start >= earliest and before.has_sound_at(start) }
+  claim if result is some(start) { @lacks_track(number, start, before) }
+  claim if result is some(start) {
+    every t: Int {
+      if start <= t < before.end() { @has_moved_at(t, before) } else { @is_same_at(t, before) }
+    }
+  }
+
+  claim if result is not none {
+    to_skip = before.track_to_skip(earliest)
+    @track_to_skip(earliest) == if to_skip == number { before.track_after(number) } else { to_skip }
+  }
+
+  claim every rate: Int {
+    if before.is_all_at(rate) { @is_all_at(rate) }
+  }
+
+  claim @is_ready(earliest)
+
   index = @slots.partition_point(slot => slot.number < number)
   slot = try @slots.get(index)
+  prove slot.start == slot.end or @voice_at(slot.number, slot.start) is not none
   if slot.number != number or slot.is_skipped or slot.start < earliest { return none }
 
   // It's dropped whole, as by a second press, and then its empty slot goes too.
   start = slot.start
-  _ = @cut(index, start)
+  proof queue_is_plain(self, index, earliest)
+  removed = @cut(index, start)
+  spec dropped = self
   @slots.remove(index)
+
+  proof removal_moves_the_queue(self, dropped, before, index, removed)
+  proof removal_keeps_the_rest(self, dropped, before, index, removed)
+  proof removal_stays_ready(self, dropped, before, index, removed, earliest)
   start
 }
 
@@ -351,6 +392,7 @@ pub fn Timeline.stretches(self, from: Int, to: Int) -> List<Stretch> {
 pub fn Timeline.forget_before(edit self, time: Int) {
   claim @is_same_from(time, old self)
   claim @holds_nothing_ended_by(time)
+  claim every slot in old @slots { slot.end <= time or @holds(slot.number) }
 
   // A track may finish fading before one that was skipped earlier, so this may take several runs.
   var end = @count_ended(time)
@@ -366,8 +408,12 @@ pub fn Timeline.forget_before(edit self, time: Int) {
     sounding = @slots[..end].find_last_where(slot => slot.stop(@steps) > time) else -1
     spec before = self
     @slots.remove_range(sounding + 1, end)
-    proof removal_keeps_the_rest(self, before, sounding + 1, end, time)
+    proof forgetting_keeps_the_rest(self, before, sounding + 1, end, time)
     end = sounding
+  }
+
+  prove every slot in old @slots { slot.end <= time or @has_turn_after(slot.number, time) } by {
+    prove slot.end <= time or (old self).has_turn_after(slot.number, time)
   }
 }
 
@@ -474,6 +520,10 @@ pub spec fn Timeline.is_same_from(self, from: Int, before: Timeline) -> Bool {
       if before.is_all_at(rate) { @is_all_at(rate) }
     })
     and max(@end(), from) == max(before.end(), from)
+    and (every number: Int { before.holds(number) or not @holds(number) })
+    and (every number: Int {
+      @has_turn_after(number, from) == before.has_turn_after(number, from)
+    })
     and (every time: Int { time < from or @is_same_at(time, before) })
     and (every time: Int {
       if time >= from and before.is_ready(time) { @is_ready(time) }
@@ -614,6 +664,21 @@ pub spec fn Timeline.track_to_skip(self, earliest: Int) -> Int {
   @slots[index].number
 }
 
+// Whether a track has been queued, and hasn't been removed or let go of.
+pub spec fn Timeline.holds(self, number: Int) -> Bool {
+  any slot in @slots { slot.number == number }
+}
+
+spec fn Timeline.has_turn_after(self, number: Int, time: Int) -> Bool {
+  any slot in @slots { slot.number == number and slot.end > time }
+}
+
+// The next number that's held after one. If there's none, it's the next one to be queued.
+pub spec fn Timeline.track_after(self, number: Int) -> Int {
+  index = @slots.find_where(slot => slot.number > number) else return @next_number
+  @slots[index].number
+}
+
 // The number of the track that's playing at a time. In silence, it's the next one to be queued.
 pub spec fn Timeline.track_at(self, time: Int) -> Int { @origin_at(time)?.number else @next_number }
 
@@ -623,8 +688,35 @@ pub spec fn Timeline.has_passed(self, number: Int, time: Int, before: Timeline) 
   (every t in time..time + before.end() - @end() - @position_at(time) {
     before.track_at(t) == number
   })
-    and @track_at(time) == number + 1
+    and @track_at(time) == before.track_after(number)
     and if @origin_at(time) is some(origin) { origin.position == @entry_of(origin.track, time) }
+}
+
+// Whether a track is still in the queue, no skip has passed it, and none of it is too soon to
+// change.
+pub spec fn Timeline.can_remove(self, number: Int, earliest: Int) -> Bool {
+  @holds(number)
+    and number >= @track_to_skip(earliest)
+    and every time: Int { time >= earliest or @voice_at(number, time) is none }
+}
+
+// Whether the queue is what it was before, without one track whose turn began at a time. The next
+// one enters there, and the rest follow as they did.
+pub spec fn Timeline.lacks_track(self, number: Int, start: Int, before: Timeline) -> Bool {
+  Origin { track, position, .. } = before.origin_at(start) else return false
+  distance = track.frames.size - position + @position_at(start)
+  before.track_at(start) == number
+    and before.track_at(start - 1) != number
+    and (every other: Int { @holds(other) == (before.holds(other) and other != number) })
+    and @keeps_tracks_before(number, before)
+    and @track_at(start) == before.track_after(number)
+    and (if @origin_at(start) is some(next) { next.position == @entry_of(next.track, start) })
+    and every time: Int {
+      identical(
+        @origin_at(time),
+        before.origin_at(if time < start { time } else { time + distance }),
+      )
+    }
 }
 
 // Whether two times are a place in a track that hasn't been skipped, and that track's end.
@@ -640,19 +732,12 @@ pub spec fn Timeline.is_ready(self, earliest: Int) -> Bool {
     and @skips_are_prompt(earliest)
     and @skips_are_in_order(earliest)
     and @mixes_are_in_order(earliest)
-    and @none_are_forgotten(earliest)
 }
 
 // Any track that's still to be skipped or queued starts no sooner than the last mix.
 spec fn Timeline.mixes_are_in_order(self, earliest: Int) -> Bool {
   @last_mix <= max(@end(), earliest) and every slot in @slots {
     slot.is_skipped or slot.end <= earliest or slot.end > @last_mix
-  }
-}
-
-spec fn Timeline.none_are_forgotten(self, earliest: Int) -> Bool {
-  every i, slot in @slots {
-    slot.end <= earliest or slot.number == @next_number - @slots.size + i
   }
 }
 

@@ -1,4 +1,4 @@
-// What a skip and a fill do to the slots, and what that means for each time.
+// What a skip, a removal and a fill do to the slots, and what that means for each time.
 part of timeline
 
 // Whether a track may be ended at a time, with the rest of the queue lined up behind it.
@@ -8,7 +8,6 @@ spec fn Timeline.can_cut(self, index: Int, beat: Int) -> Bool {
     and (every i in index..@slots.size {
       not @slots[i].is_skipped and @slots[i].rise_start == @last_mix
     })
-    and (every i in index..@slots.size { @slots[i].number == @next_number - @slots.size + i })
     and (every i in index + 1..@slots.size { @slots[i].entry == 0 })
     and (index + 1 == @slots.size or @slots[index + 1].start == @slots[index].end)
 }
@@ -21,7 +20,8 @@ spec fn Timeline.is_next_to_skip(self, index: Int, earliest: Int) -> Bool {
 }
 
 proof fn queue_is_plain(timeline: Timeline, index: Int, earliest: Int) {
-  require timeline.is_ready(earliest), timeline.is_next_to_skip(index, earliest)
+  require timeline.is_ready(earliest), 0 <= index < timeline.slots.size
+  require timeline.slots[index].end > earliest, not timeline.slots[index].is_skipped
   claim timeline.can_cut(index, timeline.slots[index].end)
 
   if index + 1 < timeline.slots.size { prove timeline.has_music_at(timeline.slots[index].end) }
@@ -135,7 +135,7 @@ proof fn cut_stays_ready(
     prove before.has_music_at(t)
   }
 
-  claim after.track_to_skip(earliest) == before.slots[index].number + 1
+  claim after.track_to_skip(earliest) == before.track_after(before.slots[index].number)
 
   // The music has only moved, so no gap has opened.
   cut_moves_the_queue(after, before, index, beat, removed)
@@ -144,7 +144,7 @@ proof fn cut_stays_ready(
   }
 }
 
-spec fn Timeline.lacks_run(self, before: Timeline, first: Int, last: Int, time: Int) -> Bool {
+spec fn Timeline.lacks_run(self, before: Timeline, first: Int, last: Int) -> Bool {
   0 <= first <= last <= before.slots.size
     and @has_settings_of(before)
     and @last_mix == before.last_mix
@@ -152,14 +152,18 @@ spec fn Timeline.lacks_run(self, before: Timeline, first: Int, last: Int, time: 
     and @slots.size == before.slots.size - (last - first)
     and (every i in 0..first { identical(@slots[i], before.slots[i]) })
     and (every i in first..@slots.size { identical(@slots[i], before.slots[i + (last - first)]) })
-    and (every i in last..before.slots.size {
+    and every i in last..before.slots.size {
       identical(@slots[i - (last - first)], before.slots[i])
-    })
+    }
+}
+
+spec fn Timeline.lacks_ended_run(self, before: Timeline, first: Int, last: Int, time: Int) -> Bool {
+  @lacks_run(before, first, last)
     and (every i in first..last { before.slots[i].stop(@steps) <= time })
     and every i in 0..last { before.slots[i].end <= time }
 }
 
-proof fn removal_keeps_the_totals(
+proof fn totals_ignore_a_silent_run(
   after: Timeline,
   before: Timeline,
   first: Int,
@@ -167,7 +171,8 @@ proof fn removal_keeps_the_totals(
   count: Int,
   time: Int,
 ) {
-  require after.lacks_run(before, first, last, time), first <= count <= after.slots.size
+  require after.lacks_run(before, first, last), first <= count <= after.slots.size
+  require every i in first..last { before.slots[i].share(time, after.steps) == 0 }
   claim totals(after.slots[..count], time, after.steps)
     == totals(before.slots[..count + last - first], time, after.steps)
   decreases count
@@ -175,28 +180,34 @@ proof fn removal_keeps_the_totals(
   if count == first {
     silent_run(before.slots, first, last, time, after.steps)
   } else {
-    removal_keeps_the_totals(after, before, first, last, count - 1, time)
+    totals_ignore_a_silent_run(after, before, first, last, count - 1, time)
   }
 }
 
-proof fn removal_keeps_a_time(after: Timeline, before: Timeline, first: Int, last: Int, time: Int) {
-  require after.lacks_run(before, first, last, time)
+proof fn forgetting_keeps_a_time(
+  after: Timeline,
+  before: Timeline,
+  first: Int,
+  last: Int,
+  time: Int,
+) {
+  require after.lacks_ended_run(before, first, last, time)
   claim after.is_same_at(time, before)
   claim if before.is_ready(time) { after.is_ready(time) }
   claim after.track_to_skip(time) == before.track_to_skip(time)
 
-  removal_keeps_the_totals(after, before, first, last, after.slots.size, time)
+  totals_ignore_a_silent_run(after, before, first, last, after.slots.size, time)
   prove max(after.end(), time) == max(before.end(), time)
 }
 
-proof fn removal_keeps_the_rest(
+proof fn forgetting_keeps_the_rest(
   after: Timeline,
   before: Timeline,
   first: Int,
   last: Int,
   from: Int,
 ) {
-  require after.lacks_run(before, first, last, from)
+  require after.lacks_ended_run(before, first, last, from)
   claim after.is_same_from(from, before)
 
   prove every time: Int {
@@ -206,6 +217,97 @@ proof fn removal_keeps_the_rest(
         and after.track_to_skip(time) == before.track_to_skip(time)
     }
   } by {
-    removal_keeps_a_time(after, before, first, last, time)
+    forgetting_keeps_a_time(after, before, first, last, time)
+  }
+}
+
+// Whether a track was cut at its start, which gave `dropped`, and its empty slot then taken out.
+spec fn Timeline.is_removal_of(
+  self,
+  dropped: Timeline,
+  before: Timeline,
+  index: Int,
+  removed: Int,
+) -> Bool {
+  0 <= index < before.slots.size
+    and dropped.is_cut_of(before, index, before.slots[index].start, removed)
+    and @lacks_run(dropped, index, index + 1)
+}
+
+proof fn empty_slot_is_unheard(after: Timeline, before: Timeline, index: Int, time: Int) {
+  require after.lacks_run(before, index, index + 1)
+  require before.slots[index].start == before.slots[index].end
+  claim after.is_same_at(time, before)
+
+  totals_ignore_a_silent_run(after, before, index, index + 1, after.slots.size, time)
+}
+
+proof fn removal_moves_the_queue(
+  after: Timeline,
+  dropped: Timeline,
+  before: Timeline,
+  index: Int,
+  removed: Int,
+) {
+  require after.is_removal_of(dropped, before, index, removed)
+
+  spec slot = before.slots[index]
+  claim after.lacks_track(slot.number, slot.start, before)
+
+  prove every t: Int { after.is_same_at(t, dropped) } by {
+    empty_slot_is_unheard(after, dropped, index, t)
+  }
+
+  cut_moves_the_queue(dropped, before, index, slot.start, removed)
+  cut_keeps_the_rest(dropped, before, index, slot.start, removed)
+  cut_passes(dropped, before, index, slot.start, removed)
+}
+
+proof fn removal_keeps_the_rest(
+  after: Timeline,
+  dropped: Timeline,
+  before: Timeline,
+  index: Int,
+  removed: Int,
+) {
+  require after.is_removal_of(dropped, before, index, removed)
+
+  spec start = before.slots[index].start
+  claim every t: Int { start <= t < before.end() or after.is_same_at(t, before) } by {
+    empty_slot_is_unheard(after, dropped, index, t)
+    cut_keeps_the_rest(dropped, before, index, start, removed)
+  }
+}
+
+proof fn removal_stays_ready(
+  after: Timeline,
+  dropped: Timeline,
+  before: Timeline,
+  index: Int,
+  removed: Int,
+  earliest: Int,
+) {
+  require after.is_removal_of(dropped, before, index, removed)
+
+  spec slot = before.slots[index]
+  spec to_skip = before.track_to_skip(earliest)
+
+  require before.is_ready(earliest), slot.start >= earliest
+
+  claim after.is_ready(earliest)
+  claim every t in slot.start..before.end() { after.has_moved_at(t, before) } by {
+    prove before.has_music_at(t)
+    empty_slot_is_unheard(after, dropped, index, t)
+  }
+
+  claim after.track_to_skip(earliest)
+    == if to_skip == slot.number { before.track_after(to_skip) } else { to_skip }
+
+  prove slot.start == earliest or before.has_music_at(slot.start - 1)
+  prove slot.start <= max(after.end(), earliest)
+  cut_moves_the_queue(dropped, before, index, slot.start, removed)
+  prove every t in earliest..after.end() { after.has_music_at(t) } by {
+    prove before.has_music_at(if t < slot.start { t } else { t + removed })
+    empty_slot_is_unheard(after, dropped, index, t)
   }
 }

@@ -140,12 +140,23 @@ Skips and beats:
 - A queued track starts at the first frame that can be changed and isn't another track's turn.
 - No skip's delay is more than the safety margin plus two seconds.
 - A skip ends the track that's due at the first frame that can be changed, or the one after the last
-  track that was skipped, whichever is later. It's refused only if there's no such track. So two
-  presses with nothing played between them pass two tracks on the same beat (proved.stet).
+  track that was skipped, whichever is later, and never a removed one. It's refused only if there's
+  no such track. So two presses with nothing played between them pass two tracks on the same beat
+  (proved.stet).
 - `Track` accepts just the tracks that have frames, and whose beats are in order and inside them.
 - `with_tempo` accepts any tempo whose beat is at least two frames long, if the first beat is inside
   the track. Each beat is within 0.501 frames of its exact time, and they go on to the end. Both are
   proved where the track and one beat are each at most 2^32 frames long, which is a day at 48 kHz.
+
+Removals:
+- A removal is accepted just when the track is still in the queue, hasn't been skipped, and has no
+  frame before the first that can be changed. A refusal changes nothing.
+- No frame of the track is left in the ring or the plan. No later call brings it back, or gives its
+  number to another track.
+- The report's time is where the track would have started. The next one starts there, and enters as
+  any track does. The rest follow in order with no gap, and keep their numbers.
+- It makes no mix, and leaves the earlier tracks, waiting skips, fades and the glide as they were.
+- No other call takes a track that's still to come out of the queue, unless it skips it.
 
 What it reports:
 - A command renders again exactly the buffered frames that it affects, and `redone` counts them. A
@@ -161,8 +172,9 @@ What it reports:
   then, the music has no gap.
 
 Running it:
-- `fill`, `play`, `set_volume` and `skip` never allocate. That's checked for this package's native
-  code, and not again in an importer's program. They and `enqueue` always come to an end.
+- `fill`, `play`, `set_volume`, `skip` and `remove` never allocate. That's checked for this
+  package's native code, and not again in an importer's program. They and `enqueue` always come to
+  an end.
 - After a `fill`, the player holds no track that has been played or has faded.
 - Making a track or a player never panics. Nor does any of a player's calls, while what it has
   played and queued comes to less than 36,000 years and 2^56 frames (proved.stet). That leaves out
@@ -172,10 +184,11 @@ Running it:
 ## What's only tested
 - A whole class. The proofs take one call at a time, apart from the two quick skips.
   tests/foresight.tests compares random classes with a plain renderer that knows every command in
-  advance, with and without fades and matched beats. It also checks that the volume never jumps
-  while a track sounds, over a whole class. test/hour.stet checks each frame and each skip's beat in
-  a full-size hour, at three tempos and with two long intros. test/long_mixes.stet checks each frame
-  of the longest fade, with many tracks fading at once, and with a million queued.
+  advance, with and without fades, matched beats and removals. It also checks that the volume never
+  jumps while a track sounds, over a whole class. test/hour.stet checks each frame and each skip's
+  beat in a full-size hour, at three tempos and with two long intros. test/long_mixes.stet checks
+  each frame of the longest fade, with many tracks fading at once, and with a million queued.
+  test/long_queue.stet checks each frame after removals from a queue of a million.
 - What `with_tempo` does with a tempo outside those limits, such as 0, and that each of its beats is
   on the very nearest frame. The tests include songs of seven minutes.
 - The reason that a refusal gives, and its message.

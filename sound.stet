@@ -139,8 +139,10 @@ proof fn sample_is_near(total: Int, level: Int, steps: Steps) {
   // The blend is rounded by at most half a step.
   prove -steps <= 2 * (sample * steps - total) <= steps
 
-  // So are the gain and the product, which puts the scaled blend within one step.
+  // So are the gain and the product.
   product_bound(2 * (gain * whole - level * unit_gain), whole, sample, unit_gain)
+
+  // That puts the scaled blend within one step.
   prove -whole <= scaled * whole - sample * level <= whole
 
   product_bound(scaled * whole - sample * level, whole, steps, steps)

@@ -412,9 +412,7 @@ pub fn Timeline.forget_before(edit self, time: Int) {
     end = sounding
   }
 
-  prove every slot in old @slots { slot.end <= time or @has_turn_after(slot.number, time) } by {
-    prove slot.end <= time or (old self).has_turn_after(slot.number, time)
-  }
+  prove every slot in old @slots { slot.end <= time or @has_turn_after(slot.number, time) }
 }
 
 // How many tracks' turns have ended by a time.

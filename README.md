@@ -95,9 +95,10 @@ sound falls by 1/`fade` a frame, and the share of the rest of the queue rises fr
 track that's fading out can't be skipped again, and a newly queued one doesn't wait for it. Tracks
 that simply follow each other join with no fade.
 
-The volume glides by 100/`fade` points a frame, from wherever it has got to. At time 0, or in
-silence, it changes at once. If a glide begins by retracing one that's under way, its report gives
-the first frame whose volume comes out differently.
+The volume glides by 100/`fade` points a frame, from wherever it has got to. It changes at once only
+before anything has been filled or played, or when there's no music left beyond the margin. So to
+start a song quietly after a silence, set the volume before you queue it. If a glide begins by
+retracing one that's under way, its report gives the first frame whose volume comes out differently.
 
 NOTES.md has the edge cases. demo/main.stet is a longer example, and bench/main.stet times an hour's
 class. With ten seconds buffered at 48 kHz, a command takes about 0.3 ms on an x86-64 server, and
@@ -105,6 +106,10 @@ filling and playing a second of sound takes about 0.05 ms. Each second of a fade
 rendered adds 0.5 to 1 ms.
 
 ## What's proved
+The *first frame that can be changed* is the one just beyond the safety margin, or just beyond the
+buffered sound if there's less of that. A track's *turn* runs from its start until it ends or a skip
+lands on it, and leaves out its fade afterward. A *step* is 1 in a 16-bit sample.
+
 The sound:
 - No call rewrites a frame inside the safety margin, throws away buffered sound or changes the
   settings.
@@ -118,14 +123,16 @@ The sound:
 Fades and glides (mostly in mix_rules.stet):
 - Each sample is within two steps of the sum of each track's sample times its share, times the
   volume. The shares never add up to more than 1, so a mix never clips.
-- While a track sounds, its share moves by at most 1/`fade` a frame. It's never cut off from a
-  larger share than that, unless its frames run out.
+- While a track sounds, its share moves by at most 1/`fade` a frame. A skipped track fades all the
+  way out, unless its frames run out first. Then it stops dead, which may click.
 - From the first frame that can be changed, the volume moves 100/`fade` points a frame until it's at
   the latest value. A change starts from the volume that was reached, and its report gives the first
-  frame that differs. At time 0 or in silence it's made at once, and the same value changes nothing.
+  frame that differs.
+- A change is made at once if the first frame that can be changed is time 0, or if no track sounds
+  there. Setting the latest value again changes nothing, even during a glide.
 - A skip makes a mix just when it lands partway through a track. That track then loses 1/`fade` a
   frame, the rest of the queue gains as much from 0, and earlier fades go on as they were. After any
-  other skip, no more of that track is heard.
+  other skip, none of that track is heard from the reported time on.
 - With a fade of 0 or 1, only one track sounds at a time, in full, and a volume change takes effect
   whole at the first frame that can be changed.
 
@@ -139,10 +146,11 @@ Skips and beats:
   its first marked beat is at most two seconds in. Then it enters at that beat.
 - A queued track starts at the first frame that can be changed and isn't another track's turn.
 - No skip's delay is more than the safety margin plus two seconds.
-- A skip ends the track that's due at the first frame that can be changed, or the one after the last
-  track that was skipped, whichever is later, and never a removed one. It's refused only if there's
-  no such track. So two presses with nothing played between them pass two tracks on the same beat
-  (proved.stet).
+- A skip ends the track whose turn it is at the first frame that can be changed. If that one has
+  been skipped already, it ends the next that hasn't been skipped or removed. It's refused only if
+  there's no such track.
+- Two skips with no other call between them pass two tracks on the same beat (proved.stet). If less
+  than the margin is buffered, even a `fill` between them can put the second on a later beat.
 - `Track` accepts just the tracks that have frames, and whose beats are in order and inside them.
 - `with_tempo` accepts any tempo whose beat is at least two frames long, if the first beat is inside
   the track. Each beat is within 0.501 frames of its exact time, and they go on to the end. Both are

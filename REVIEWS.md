@@ -51,3 +51,47 @@ Each follows NOTES.md, but could hurt a class.
 
 Earlier tickets settled the other gaps that NOTES.md names: music lost in a dropout, a skip when the
 audible track ends inside the margin, and the lack of a lock.
+
+## 2027-01-07, a second review, of 199ba14
+No bug was found in the player. One sentence of README.md is wrong when the margin is 0.
+
+### What was tried
+These are the places where the first review didn't look, all from programs that import the package.
+- Every sequence of up to five calls, from a choice of 11, in a release build. That's 8.5 million
+  calls, under 24 small settings, from an empty player and a playing one. Tracks had 1 to 9 frames,
+  so that beats, ends, mixes and the margin often tie, and their two channels differed. After each
+  call, the report, the stretches, the counts and the whole buffer agreed with a new model of
+  NOTES.md. That check caught both of the slips that were planted in a copy of the package.
+- A day of 23 hours on one player, with 600 separately decoded songs, skips and removals. It had no
+  dropout, and took 4 s. Memory peaked at 134 MiB, and the three songs queued at a time need 132.
+- The README's gap about allocation. In an importer's test, `fill`, `play`, `set_volume`, `skip` and
+  `remove` allocated nothing, even while a copy of the player was kept.
+- A speaker, a filler and two instructors, as four tasks that share a player through a port. Each
+  skip was heard on the frame that it reported.
+- Forging a track, or changing the fields of a track or a player. None of it compiles.
+- Playing no frames, and the least and greatest Int as a track number and as a first beat.
+- The demo, the benchmark, `stet release` of the package and `stet prove deps` in an importer.
+- Playing a long queue to its end. With 10,000, 100,000 and 360,000 tracks of 10 ms, that took 0.04,
+  4.4 and 69 s. The time grows as the square of the count, but no class has so many tracks.
+
+The cases below have the first review's settings and songs, with the fade and matched beats.
+
+### Where README.md is wrong
+"Mixing" says that the volume "changes at once only before anything has been filled or played, or
+when there's no music left beyond the margin". With a margin of 0, queue a song, fill, and set the
+volume to 0. The very first sample is 0, with no glide. That's right by the ticket on mixes, since
+the first frame that can be changed is still time 0. The sentence hasn't been corrected, as this
+review commits only this file.
+
+### For the owner to decide
+Each follows NOTES.md. The first review's five questions are still open too.
+1. **A volume report can give a long delay for a change that's heard at once.** At 48,000, set the
+   volume to 20 and then to 0, as a dragged slider would. The second report says 1.62 s, though the
+   sound starts to fall after 20 ms. Should it say 20 ms when both glides start on the same frame?
+2. **A song that's queued a moment late for a mix loses its matched beat.** With one song, skip at
+   48,000, and the mix begins at 72,000. Queue a song whose first beat is at 7,000. With the speaker
+   at 71,040 it enters at that beat. A frame later it enters at 0, so the two songs are 146 ms out
+   of step for the whole fade. Should it be matched while another song is still fading?
+3. **Matching beats can leave out nearly all of a short track.** Queue a song, and then a count-in
+   of 96,000 frames whose only beat is at 95,000. After a skip at 48,000, only its last 1,000 frames
+   play, at the quiet start of the rise. Should a track that short enter at its first frame?

@@ -1,0 +1,79 @@
+// The volume of a track that's queued into silence. A frame is a millisecond, except at full size.
+import rewind { Frame, Player, Settings, Track }
+import ./level_tracks { beats_from, hear, level_track, play_until, queued, samples, timing }
+
+fn track_a() -> Track { level_track(10_000, [0, 250, 500], length: 600) }
+fn track_b() -> Track { level_track(10_000, beats_from(0, 500)) }
+
+// A full player whose tracks were queued before its first fill, with its speaker at a time.
+fn player_at(time: Int, tracks: [Track]) -> Player {
+  var player = queued(tracks, match_beats: false)
+  play_until(edit player, time)
+  player
+}
+
+fn full_size_player() -> Player {
+  Player(Settings { sample_rate: 48_000, depth: 480_000, margin: 960, fade: 96_000 })
+}
+
+fn full_size_song() -> Track {
+  Track.with_tempo(48_000, List.filled(48_000 * 60, Frame { left: 10_000, right: -10_000 }), 120.0)
+}
+
+// Checks every sample from a time until the music runs out.
+fn check_steady(take player: Player, from: Int, level: i16) {
+  play_until(edit player, from)
+  expect player.remaining() > 0
+  while player.remaining() > 0 {
+    heard = hear(edit player, min(player.remaining(), player.buffered()))
+    expect heard.first_where(frame => frame != Frame { left: level, right: -level }) is none
+    player.fill()
+  }
+}
+
+test "a song is silent if the player was muted just before the last one ended" {
+  var player = full_size_player()
+  player.enqueue(full_size_song())
+  play_until(edit player, 2_870_000)
+  player.set_volume(0)
+  play_until(edit player, 2_885_000)
+  if each(false, true) { player.set_volume(0) }
+  player.enqueue(full_size_song())
+  check_steady(player, 2_885_000, 0)
+}
+
+test "muting again in silence redoes nothing, and the next track is silent" {
+  var player = player_at(570, [track_a()])
+  expect timing(player.set_volume(0)) == (590, 10)
+  expect samples(player, [590, 599]) == [9900, 9000]
+
+  play_until(edit player, 610)
+  expect timing(player.set_volume(0)) == (630, 0)
+  expect timing(player.enqueue(track_b())) == (630, 980)
+  check_steady(player, 630, 0)
+}
+
+test "no glide carries on into a track that's queued into silence" {
+  var player = player_at(570, [track_a()])
+  player.set_volume(40)
+  play_until(edit player, 610)
+  expect timing(player.enqueue(track_b())) == (630, 980)
+  check_steady(player, 630, 4000)
+}
+
+test "it's silence if the music ends on the first frame that can be changed" {
+  var player = player_at(570, [track_a()])
+  player.set_volume(0)
+  play_until(edit player, 580)
+  expect timing(player.enqueue(track_b())) == (600, 980)
+  expect samples(player, [590, 599]) == [9900, 9000]
+  check_steady(player, 600, 0)
+}
+
+test "a glide carries on into a track that's queued a frame before the silence" {
+  var player = player_at(570, [track_a()])
+  player.set_volume(0)
+  play_until(edit player, 579)
+  expect timing(player.enqueue(track_b())) == (600, 979)
+  expect samples(player, [599, 600]) == [9000, 8900]
+}

@@ -120,6 +120,11 @@ pub type Player {
       }
   }
 
+  // Whichever call ends a silence, the music is at the latest volume from its first frame.
+  claim every pub method {
+    if (old self).is_in_silence() and not @is_in_silence() { @is_at_latest_volume() }
+  }
+
   // The settings never change, so a delay is always worked out at the rate that the caller gave.
   claim every pub method {
     @sample_rate == old @sample_rate
@@ -368,6 +373,7 @@ pub fn Player.skip(edit self) -> ignorable Report fails NothingToSkip {
   old_end = @timeline.end()
   Cut { time, removed } = @timeline.skip(@ring.first_changeable()) else fail NothingToSkip {}
   proof first_beat_is_near(before.timeline, time, before.first_changeable(), @sample_rate)
+  prove not before.is_in_silence()
 
   // If the beat is the track's own end, it ends when it would have anyway.
   if removed == 0 { return @report(time, 0) }
@@ -547,6 +553,14 @@ pub spec fn Player.entry_of(self, queued: Track, time: Int) -> Int {
 pub spec fn Player.source_at(self, time: Int) -> Frame { @timeline.frame_at(time) }
 
 pub spec fn Player.first_changeable(self) -> Int { min(@ring.played + @ring.margin, @ring.written) }
+
+// Whether no track sounds at the first frame that can be changed, not even one that's fading out.
+pub spec fn Player.is_in_silence(self) -> Bool { not @has_sound_at(@first_changeable()) }
+
+// Whether every frame that can be changed is at the latest volume, with no glide left to run.
+pub spec fn Player.is_at_latest_volume(self) -> Bool {
+  every time: Int { time < @first_changeable() or @level_at(time) == @volume * @steps() }
+}
 
 // The number of the track at the first frame that can be changed, or queued_count() if there's
 // none.

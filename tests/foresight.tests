@@ -50,6 +50,8 @@ data Script {
   volumes: List<VolumeChange> = [],
 }
 
+fn Script.latest_volume(self) -> Int { @volumes.last()?.volume else 100 }
+
 fn Script.has_frame(self, origin: Origin) -> Bool {
   origin.position <= @queue[origin.number].song.last_frame
 }
@@ -154,6 +156,7 @@ fn Class.run(edit self, step: Step) {
   rate = @settings.sample_rate
   earliest = min(now + @settings.margin, @written)
   before = @instants()
+  is_silent = before[earliest].voices.is_empty()
 
   match step {
     :enqueue(song) => {
@@ -162,6 +165,11 @@ fn Class.run(edit self, step: Step) {
 
       report = @player.enqueue(Track.new(rate, frames, song.beats()))
       @script.queue.push(Queued { song, from: earliest })
+      if is_silent {
+        volume = @script.latest_volume()
+        @script.volumes.push(VolumeChange { time: earliest, volume, is_at_once: true })
+      }
+
       start =
         @instants().find_where(instant => instant.origin?.number == number) else panic("it plays")
       @check(report, start, before)
@@ -169,8 +177,8 @@ fn Class.run(edit self, step: Step) {
     :set_volume(volume) => {
       report = @player.set_volume(volume)
       var time = earliest
-      if volume != (@script.volumes.last()?.volume else 100) {
-        is_at_once = earliest == 0 or before[earliest].voices.is_empty()
+      if volume != @script.latest_volume() {
+        is_at_once = earliest == 0 or is_silent
         @script.volumes.push(VolumeChange { time, volume, is_at_once })
         after = @instants()
         while not is_at_once and after[time].volume == before[time].volume { time += 1 }

@@ -23,6 +23,7 @@
 10. No frame of a removed track is ever heard.
 11. The other tracks play in their order, and a removal leaves no gap between them.
 12. Every track keeps its number, and no number is used twice.
+13. A track that's queued into silence starts at the latest volume that was set.
 
 ## Other rules
 - A track's start and end count as beats, so one that can still be kept from starting is dropped
@@ -41,6 +42,9 @@
 - When a stall outlasts the buffer, or comes before the first fill, the speaker plays silence and
   the music keeps its place in time, since a class runs by the clock. What fell in the gap is lost,
   even a whole announcement.
+- A track is queued into silence if no track sounds at the first frame that can be changed. That
+  includes music that ends exactly there, but a track that's fading out still sounds. No earlier
+  glide carries on into such a track.
 - A glide starts from the volume of the frame before it, and its first frame takes the first step.
   At time 0, or if no track sounds at the first frame that can be changed, the change is made at
   once, and a glide that then starts on the same frame starts from that new volume.
@@ -57,7 +61,7 @@
   it.
 - The rise belongs to the queue and not to one track. So a track that starts during it, even after a
   gap, starts at the share that the rise has got to.
-- Fades and glides run by the clock, through silence and through a dropout.
+- Fades run by the clock, through silence and through a dropout. A glide runs through a dropout too.
 - With Match beats, only a track that starts on a mix's very first frame enters at its first marked
   beat, if that's at most two seconds in. It may be queued after the skip, or brought there by a
   second press or a removal. A fade of 0 still makes a mix for this purpose.

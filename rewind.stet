@@ -236,7 +236,8 @@ pub fn Player.play(edit self, edit out: [Frame]) -> Int {
 }
 
 // Adds a track to the end of the queue. The report says when it starts, unless a later skip or
-// removal brings that forward. It doesn't wait for tracks that are fading out.
+// removal brings that forward. It doesn't wait for tracks that are fading out. If it's queued into
+// silence, it starts at the latest volume.
 pub fn Player.enqueue(edit self, take next: Track) -> ignorable Report fails WrongSampleRate {
   spec before = old self
 
@@ -251,10 +252,12 @@ pub fn Player.enqueue(edit self, take next: Track) -> ignorable Report fails Wro
         before.origin_at(time) is not none
       })
       and @obeys(result, before)
-      and identical(@glide, before.glide)
       and @last_mix() == before.last_mix()
       and @timeline.keeps_tracks_before(before.queued_count(), before.timeline)
   }
+
+  // A glide carries on into it, unless it's queued into silence.
+  claim @volume == before.volume and (before.is_in_silence() or identical(@glide, before.glide))
 
   claim if succeeds { @redid_just_the_affected(result, before) }
 
@@ -280,7 +283,14 @@ pub fn Player.enqueue(edit self, take next: Track) -> ignorable Report fails Wro
     fail WrongSampleRate { track: next.sample_rate, player: @sample_rate }
   }
 
-  start = @timeline.append(next, @ring.first_changeable())
+  earliest = @ring.first_changeable()
+  if @timeline.is_silent_at(earliest) { @glide = Glide.at_rest(@glide.steps, @volume) }
+
+  start = @timeline.append(next, earliest)
+  prove every t in @timeline.music_end()..@ring.written { @timeline.frame_at(t) == silence } by {
+    silent_without_tracks(@timeline, t)
+  }
+
   @report(start, redo(edit @ring, @timeline, @glide, start, @timeline.end()))
 }
 
@@ -559,7 +569,9 @@ pub spec fn Player.is_in_silence(self) -> Bool { not @has_sound_at(@first_change
 
 // Whether every frame that can be changed is at the latest volume, with no glide left to run.
 pub spec fn Player.is_at_latest_volume(self) -> Bool {
-  every time: Int { time < @first_changeable() or @level_at(time) == @volume * @steps() }
+  every time: Int {
+    time < @first_changeable() or @level_at(time) == @volume * @steps()
+  }
 }
 
 // The number of the track at the first frame that can be changed, or queued_count() if there's

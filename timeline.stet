@@ -114,6 +114,18 @@ pub fn Timeline.music_end(self) -> Int {
   end
 }
 
+// Whether no track sounds at the first frame that can be changed.
+pub fn Timeline.is_silent_at(self, earliest: Int) -> Bool {
+  proved require @is_ready(earliest)
+  claim result == not @has_sound_at(earliest)
+  claim if result {
+    every time: Int { time < earliest or not @has_sound_at(time) }
+  }
+
+  // The first test saves searching the skipped tracks while there's a turn still to come.
+  @end() <= earliest and @music_end() <= earliest
+}
+
 // Adds a track after the others, but not before `earliest`, and returns when it starts.
 pub fn Timeline.append(edit self, take track: Track, earliest: Size) -> Size {
   spec before = old self
@@ -121,6 +133,7 @@ pub fn Timeline.append(edit self, take track: Track, earliest: Size) -> Size {
   proved require @is_ready(earliest)
   claim result == max(before.end(), earliest)
   claim @end() == result + (old track).frames.size - @entry_of(old track, result)
+  claim @music_end() == max(@end(), before.music_end()) by { prove @has_sound_at(@end() - 1) }
   claim @next_number == before.next_number + 1
   claim @has_settings_of(before) and @last_mix == before.last_mix
   claim every time: Int { result <= time < @end() or @is_same_at(time, before) }

@@ -77,3 +77,81 @@ test "a glide carries on into a track that's queued a frame before the silence" 
   expect timing(player.enqueue(track_b())) == (600, 979)
   expect samples(player, [599, 600]) == [9000, 8900]
 }
+
+test "in silence, a song is muted whether that's before or after it's queued" {
+  var player = full_size_player()
+  play_until(edit player, 48_000)
+  is_muted_first = each(true, false)
+  if is_muted_first { player.set_volume(0) }
+  player.enqueue(full_size_song())
+  if not is_muted_first { player.set_volume(0) }
+  check_steady(player, 48_000, 0)
+}
+
+test "a volume that's set just after a track is queued into silence is there at once" {
+  var player = player_at(100, [])
+  expect timing(player.enqueue(track_b())) == (120, 980)
+  expect timing(player.set_volume(40)) == (120, 980)
+  check_steady(player, 120, 4000)
+}
+
+test "the last of several volumes is the one that the track starts at" {
+  var player = player_at(100, [])
+  player.set_volume(0)
+  player.enqueue(track_b())
+  player.set_volume(70)
+  check_steady(player, 120, 7000)
+
+  expect timing(player.set_volume(70)) == (120, 0)
+  expect timing(player.set_volume(20)) == (120, 980)
+  check_steady(player, 120, 2000)
+}
+
+test "it's at once too for a track that a skip or a removal brings to that frame" {
+  var player = player_at(100, [])
+  player.enqueue(track_a())
+  player.enqueue(track_b())
+  if each(true, false) { player.skip() } else { player.remove(0) }
+  expect timing(player.set_volume(40)) == (120, 980)
+  check_steady(player, 120, 4000)
+}
+
+test "the volume glides once the track's first frame is inside the margin" {
+  var player = player_at(100, [])
+  player.enqueue(track_b())
+  play_until(edit player, 101)
+  expect timing(player.set_volume(40)) == (121, 980)
+  expect samples(player, [120, 121, 180]) == [10_000, 9900, 4000]
+}
+
+test "the volume glides from the first frame of a track that wasn't queued into silence" {
+  var player = player_at(580, [track_a(), track_b()])
+  expect timing(player.set_volume(0)) == (600, 980)
+  expect samples(player, [599, 600, 649]) == [10_000, 9900, 5000]
+}
+
+test "it isn't silence while a track is fading out" {
+  var player = player_at(100, [track_b()])
+  expect player.skip().time == 500
+  play_until(edit player, 510)
+  expect player.enqueue(track_a()).time == 530
+  expect timing(player.set_volume(0)) == (530, 600)
+  expect samples(player, [530, 579]) == [9900, 5000]
+}
+
+test "a track that's queued in a dropout starts at a volume that's set before the next fill" {
+  var player = queued([], match_beats: false), out = List.filled(100, rewind.silence)
+  expect player.play(edit out) == 100
+  expect timing(player.enqueue(track_b())) == (100, 0)
+  expect timing(player.set_volume(40)) == (100, 0)
+  check_steady(player, 100, 4000)
+}
+
+test "the speaker may move, so long as the track's first frame can still be changed" {
+  var player = player_at(0, [])
+  _ = hear(edit player, 990)
+  expect timing(player.enqueue(track_b())) == (1000, 0)
+  _ = hear(edit player, 5)
+  expect timing(player.set_volume(40)) == (1000, 0)
+  check_steady(player, 1000, 4000)
+}

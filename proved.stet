@@ -35,6 +35,29 @@ pub fn call_without_panic(edit player: Player, take call: Call, edit out: [Frame
   proved require if call is :enqueue(track) { is_within_limits(player, track.frames.size) }
   claim never panics
 
+  make_call(edit player, call, edit out)
+}
+
+// Whatever calls follow, a track that's queued into silence is at the latest volume for as long as
+// its first frame can be changed.
+pub fn queue_into_silence(edit player: Player, take track: Track, calls: [Call], edit out: [Frame]) {
+  spec start = (old player).first_changeable()
+
+  proved require player.is_in_silence()
+  claim if (old track).sample_rate == player.sample_rate {
+    player.first_changeable() > start or player.is_at_latest_volume()
+  }
+
+  player.enqueue(track)
+  for call in calls {
+    invariant player.first_changeable() >= start
+    invariant player.first_changeable() > start or player.is_at_latest_volume()
+
+    make_call(edit player, call, edit out)
+  }
+}
+
+fn make_call(edit player: Player, take call: Call, edit out: [Frame]) {
   match call {
     :enqueue(track) => player.enqueue(track)
     :set_volume(volume) => player.set_volume(volume)

@@ -17,7 +17,13 @@ fn Song.beats(self) -> List<Int> {
   List.filled_by(@last_frame + 1, i => i).filter(position => @has_beat_at(position))
 }
 
-data Queued { song: Song, from: Int, cut_at: Int? = none, is_removed: Bool = false }
+data Queued {
+  song: Song,
+  from: Int,
+  is_into_silence: Bool,
+  cut_at: Int? = none,
+  is_removed: Bool = false,
+}
 
 fn Queued.is_gone(self) -> Bool { @cut_at is not none or @is_removed }
 
@@ -164,7 +170,7 @@ fn Class.run(edit self, step: Step) {
       frames = List.filled_by(song.last_frame + 1, position => Origin { number, position }.frame())
 
       report = @player.enqueue(Track.new(rate, frames, song.beats()))
-      @script.queue.push(Queued { song, from: earliest })
+      @script.queue.push(Queued { song, from: earliest, is_into_silence: is_silent })
       if is_silent {
         volume = @script.latest_volume()
         @script.volumes.push(VolumeChange { time: earliest, volume, is_at_once: true })
@@ -178,7 +184,9 @@ fn Class.run(edit self, step: Step) {
       report = @player.set_volume(volume)
       var time = earliest
       if volume != @script.latest_volume() {
-        is_at_once = earliest == 0 or is_silent
+        is_at_once = earliest == 0
+          or is_silent
+          or @script.queue.any(queued => queued.is_into_silence and queued.from == earliest)
         @script.volumes.push(VolumeChange { time, volume, is_at_once })
         after = @instants()
         while not is_at_once and after[time].volume == before[time].volume { time += 1 }

@@ -23,7 +23,8 @@
 10. No frame of a removed track is ever heard.
 11. The other tracks play in their order, and a removal leaves no gap between them.
 12. Every track keeps its number, and no number is used twice.
-13. A track that's queued into silence starts at the latest volume that was set.
+13. A track that's queued into silence starts at the latest volume that was set while its first
+    frame could still be changed.
 
 ## Other rules
 - A track's start and end count as beats, so one that can still be kept from starting is dropped
@@ -46,11 +47,11 @@
   includes music that ends exactly there, but a track that's fading out still sounds. No earlier
   glide carries on into such a track.
 - A glide starts from the volume of the frame before it, and its first frame takes the first step.
-  At time 0, or if no track sounds at the first frame that can be changed, the change is made at
-  once, and a glide that then starts on the same frame starts from that new volume.
-- If the music ends exactly at the first frame that can be changed, a volume change is made at once,
-  even if a track is then queued to start there. So the volume may step where those two tracks join,
-  and rule 8 is about two frames of one track.
+- A volume change is made at once if the first frame that can be changed is time 0, if no track
+  sounds there, or if a track was queued into silence there, even one that has since been skipped or
+  removed. It reports that frame.
+- If a track is queued into silence exactly where the music ends, the volume may step where the two
+  join. So rule 8 is about two frames of one track.
 - Setting the latest volume again changes nothing, and reports the first frame that can be changed.
 - If a glide begins by retracing the one before it, its report gives the first frame whose volume
   differs. That holds even if both start on the same frame, or the music ends before they part.

@@ -40,7 +40,12 @@ pub fn call_without_panic(edit player: Player, take call: Call, edit out: [Frame
 
 // Whatever calls follow, a track that's queued into silence is at the latest volume for as long as
 // its first frame can be changed.
-pub fn queue_into_silence(edit player: Player, take track: Track, calls: [Call], edit out: [Frame]) {
+pub fn queue_into_silence(
+  edit player: Player,
+  take track: Track,
+  calls: [Call],
+  edit out: [Frame],
+) {
   spec start = (old player).first_changeable()
 
   proved require player.is_in_silence()
@@ -51,7 +56,7 @@ pub fn queue_into_silence(edit player: Player, take track: Track, calls: [Call],
   player.enqueue(track)
   for call in calls {
     invariant player.first_changeable() >= start
-    invariant player.first_changeable() > start or player.is_at_latest_volume()
+    invariant player.first_changeable() > start or player.is_at_fresh_start()
 
     make_call(edit player, call, edit out)
   }

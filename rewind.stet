@@ -78,6 +78,7 @@ pub type Player {
   pub readonly sample_rate: SampleRate,
   pub readonly volume: Volume = 100,  // The latest to be set, which a glide may not have reached.
   glide: Glide,
+  fresh_start: Size = 0,  // The last frame at which a track was queued into silence.
   ring: Ring,
   timeline: Timeline,
 }
@@ -105,8 +106,10 @@ pub type Player {
     }
   }
 
-  // Nothing glides before the first frame.
-  claim @first_changeable() > 0 or @level_at(-1) == @volume * @steps()
+  // Nothing glides into the first frame, or into a track that was queued into silence.
+  claim @fresh_start <= @first_changeable()
+  claim if @is_at_fresh_start() { @level_at(@fresh_start - 1) == @volume * @steps() }
+  claim every pub method except [enqueue] { @fresh_start == old @fresh_start }
 
   // Each track counts two seconds in frames just as the player does.
   claim @timeline.is_all_at(@sample_rate)
@@ -213,6 +216,11 @@ pub fn Player.fill(edit self) -> ignorable Int {
   claim terminates
   claim never allocates
 
+  // A silence lasts until a track is queued, so a fill can't end one.
+  prove if @is_in_silence() {
+    every time: Int { time < @first_changeable() or not @has_sound_at(time) }
+  }
+
   @timeline.forget_before(@now())
   render(edit @ring, @timeline, @glide, @ring.written, @ring.limit())
 }
@@ -258,6 +266,10 @@ pub fn Player.enqueue(edit self, take next: Track) -> ignorable Report fails Wro
 
   // A glide carries on into it, unless it's queued into silence.
   claim @volume == before.volume and (before.is_in_silence() or identical(@glide, before.glide))
+  claim if succeeds {
+    @fresh_start
+      == if before.is_in_silence() { before.first_changeable() } else { before.fresh_start }
+  }
 
   claim if succeeds { @redid_just_the_affected(result, before) }
 
@@ -284,7 +296,10 @@ pub fn Player.enqueue(edit self, take next: Track) -> ignorable Report fails Wro
   }
 
   earliest = @ring.first_changeable()
-  if @timeline.is_silent_at(earliest) { @glide = Glide.at_rest(@glide.steps, @volume) }
+  if @timeline.is_silent_at(earliest) {
+    @glide = Glide.at_rest(@glide.steps, @volume)
+    @fresh_start = earliest
+  }
 
   start = @timeline.append(next, earliest)
   prove every t in @timeline.music_end()..@ring.written { @timeline.frame_at(t) == silence } by {
@@ -295,7 +310,8 @@ pub fn Player.enqueue(edit self, take next: Track) -> ignorable Report fails Wro
 }
 
 // Glides to a volume, from the first frame that can still be changed. If that begins by retracing
-// a glide that's under way, the report gives the frame at which the two part.
+// a glide that's under way, the report gives the frame at which the two part. The change is made at
+// once if that first frame is silent, or if a track was queued into silence there.
 pub fn Player.set_volume(edit self, volume: Volume) -> ignorable Report {
   spec before = old self
   spec first = before.first_changeable()
@@ -304,7 +320,7 @@ pub fn Player.set_volume(edit self, volume: Volume) -> ignorable Report {
   claim @volume == volume and identical(@timeline, before.timeline)
   claim if volume == before.volume {
     result.time == first and identical(self, before)
-  } else if first == 0 or not before.has_sound_at(first) {
+  } else if before.is_at_fresh_start() or before.is_in_silence() {
     result.time == first and @level_at(first - 1) == volume * @steps()
   } else {
     result.time >= first
@@ -320,7 +336,7 @@ pub fn Player.set_volume(edit self, volume: Volume) -> ignorable Report {
 
   // A step can't click if there's no sound for it to interrupt.
   end = @timeline.music_end()
-  is_at_once = earliest == 0 or end <= earliest
+  is_at_once = earliest == @fresh_start or end <= earliest
   next = if is_at_once {
     Glide.at_rest(@glide.steps, volume)
   } else {
@@ -566,6 +582,9 @@ pub spec fn Player.first_changeable(self) -> Int { min(@ring.played + @ring.marg
 
 // Whether no track sounds at the first frame that can be changed, not even one that's fading out.
 pub spec fn Player.is_in_silence(self) -> Bool { not @has_sound_at(@first_changeable()) }
+
+// Whether the first frame that can be changed is time 0, or a track was queued into silence there.
+pub spec fn Player.is_at_fresh_start(self) -> Bool { @first_changeable() == @fresh_start }
 
 // Whether every frame that can be changed is at the latest volume, with no glide left to run.
 pub spec fn Player.is_at_latest_volume(self) -> Bool {

@@ -45,14 +45,14 @@ test "setting the latest volume again doesn't disturb its glide" {
   expect samples(player, [130, 149, 179]) == [8900, 7000, 4000]
 }
 
-test "a volume that's set in silence is there at once, and a glide on that frame starts from it" {
+test "a volume that's set in silence is there at once, and so is another on that frame" {
   var player = playing([])
   expect timing(player.set_volume(40)) == (120, 0)
   player.enqueue(track_a())
   expect samples(player, [119, 120]) == [0, 4000]
 
   expect timing(player.set_volume(70)) == (120, 980)
-  expect samples(player, [120, 149, 150]) == [4100, 7000, 7000]
+  expect samples(player, [120, 149, 150]) == [7000, 7000, 7000]
 }
 
 test "a volume is there at once if the music ends on the first frame that can be changed" {

@@ -106,9 +106,11 @@ pub type Player {
     }
   }
 
-  // Nothing glides into the first frame, or into a track that was queued into silence.
+  // Nothing glides into the first frame, or into a track that was queued into silence. No track
+  // plays on there either, so the volume is free to step.
   claim @fresh_start <= @first_changeable()
   claim if @is_at_fresh_start() { @level_at(@fresh_start - 1) == @volume * @steps() }
+  claim not (@is_at_fresh_start() and @plays_on_at(@fresh_start))
   claim every pub method except [enqueue] { @fresh_start == old @fresh_start }
 
   // Each track counts two seconds in frames just as the player does.
@@ -126,6 +128,14 @@ pub type Player {
   // Whichever call ends a silence, the music is at the latest volume from its first frame.
   claim every pub method {
     if (old self).is_in_silence() and not @is_in_silence() { @is_at_latest_volume() }
+  }
+
+  // If a track plays on across the margin's edge, no call makes its volume jump there.
+  claim every pub method {
+    first = (old self).first_changeable()
+    if @plays_on_at(first) {
+      (old self).plays_on_at(first) and @level_at(first - 1) == (old self).level_at(first - 1)
+    }
   }
 
   // The settings never change, so a delay is always worked out at the rate that the caller gave.
@@ -399,7 +409,6 @@ pub fn Player.skip(edit self) -> ignorable Report fails NothingToSkip {
   old_end = @timeline.end()
   Cut { time, removed } = @timeline.skip(@ring.first_changeable()) else fail NothingToSkip {}
   proof first_beat_is_near(before.timeline, time, before.first_changeable(), @sample_rate)
-  prove not before.is_in_silence()
 
   // If the beat is the track's own end, it ends when it would have anyway.
   if removed == 0 { return @report(time, 0) }
@@ -564,6 +573,9 @@ pub spec fn Player.share_of(self, number: Int, time: Int) -> Int {
 }
 
 pub spec fn Player.has_sound_at(self, time: Int) -> Bool { @timeline.has_sound_at(time) }
+
+// Whether one track sounds both at a time and in the frame before it.
+pub spec fn Player.plays_on_at(self, time: Int) -> Bool { @timeline.plays_on_at(time) }
 
 pub spec fn Player.totals_at(self, time: Int) -> Totals { @timeline.totals_at(time) }
 

@@ -153,6 +153,7 @@ pub fn Timeline.append(edit self, take track: Track, earliest: Size) -> Size {
     @holds(number) == (before.holds(number) or number == before.next_number)
   }
 
+  claim before.plays_on_at(earliest) or not @plays_on_at(earliest)
   claim @is_ready(earliest)
   claim @track_to_skip(earliest) == before.track_to_skip(earliest)
 
@@ -177,6 +178,7 @@ pub fn Timeline.skip(edit self, earliest: Size) -> Cut? {
 
   proved require @is_ready(earliest)
   claim (result is not none) == before.has_track_to_skip(earliest)
+  claim result is none or before.has_sound_at(earliest)
   claim if result is none { identical(self, before) }
   claim @next_number == before.next_number and @has_settings_of(before)
   claim if result is some(cut) {
@@ -214,6 +216,7 @@ pub fn Timeline.skip(edit self, earliest: Size) -> Cut? {
     @fades_out(number, cut.time, before) and @keeps_tracks_before(number, before)
   }
 
+  claim before.plays_on_at(earliest) or not @plays_on_at(earliest)
   claim @is_ready(earliest)
 
   index = try @slots.find_where(slot => slot.end > earliest and not slot.is_skipped)
@@ -259,6 +262,7 @@ pub fn Timeline.remove(edit self, number: Int, earliest: Size) -> Size? {
     if before.is_all_at(rate) { @is_all_at(rate) }
   }
 
+  claim before.plays_on_at(earliest) or not @plays_on_at(earliest)
   claim @is_ready(earliest)
 
   index = @slots.partition_point(slot => slot.number < number)
@@ -536,6 +540,7 @@ pub spec fn Timeline.is_same_from(self, from: Int, before: Timeline) -> Bool {
       @has_turn_after(number, from) == before.has_turn_after(number, from)
     })
     and (every time: Int { time < from or @is_same_at(time, before) })
+    and (every time: Int { before.plays_on_at(time) or not @plays_on_at(time) })
     and (every time: Int {
       if time >= from and before.is_ready(time) { @is_ready(time) }
     })
@@ -581,6 +586,12 @@ pub spec fn Timeline.has_music_at(self, time: Int) -> Bool {
 
 pub spec fn Timeline.has_sound_at(self, time: Int) -> Bool {
   any slot in @slots { slot.share(time, @steps) > 0 }
+}
+
+pub spec fn Timeline.plays_on_at(self, time: Int) -> Bool {
+  any slot in @slots {
+    slot.share(time - 1, @steps) > 0 and slot.share(time, @steps) > 0
+  }
 }
 
 pub spec fn Timeline.holds_nothing_ended_by(self, time: Int) -> Bool {

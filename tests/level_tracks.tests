@@ -53,6 +53,12 @@ pub fn samples(take player: Player, times: [Int]) -> List<Int> {
   levels
 }
 
+// The message from a removal that has to be refused.
+pub fn refusal(edit player: Player, track_number: Int) -> Text {
+  _ = player.remove(track_number) catch e { return e.text() }
+  panic("track {track_number} was removed")
+}
+
 pub fn timing(report: Report) -> (Int, Int) { (report.time, report.redone) }
 
 pub fn stretch(track_number: Int, start: Int, end: Int, position: Int) -> Stretch {

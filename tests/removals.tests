@@ -1,7 +1,7 @@
 // Taking a track out of the queue. A frame is a millisecond.
 import rewind { NotRemovable, NothingToSkip, Player, Report, Track }
 import ./level_tracks {
-  beats_from, level_track, play_until, playing, queued, samples, stretch, timing,
+  beats_from, level_track, play_until, playing, queued, refusal, samples, stretch, timing,
 }
 
 fn track_a() -> Track { level_track(10_000, [0, 250, 500], length: 600) }
@@ -81,6 +81,17 @@ test "a track can be removed until its first frame is inside the margin" {
 
   play_until(edit later, each(581, 600))
   check_refused(edit later, 1)
+}
+
+test "a refusal is true both of a track that's about to play and of one that was never queued" {
+  var player = queued([track_a(), level_track(10_000, beats_from(0, 500))], match_beats: false)
+  var later = copy player
+  play_until(edit player, 580)
+  expect timing(player.remove(1)) == (600, 980)
+
+  play_until(edit later, 581)
+  expect refusal(edit later, 1) == "track 1 isn't in the queue, or it's too late to remove it"
+  expect refusal(edit later, 7) == "track 7 isn't in the queue, or it's too late to remove it"
 }
 
 test "a track that began in a dropout can't be removed, but one that's due as it ends can" {

@@ -2,6 +2,7 @@
 // one goes a frame at a time from the very start, and has no ring and nothing to take back.
 import random
 import rewind { Frame, Player, Report, Settings, Track, Volume }
+import ./level_tracks { refusal }
 
 type Count = Int where 0 <= it <= 16
 
@@ -215,7 +216,8 @@ fn Class.run(edit self, step: Step) {
         @script.queue[number].is_removed = true
         @check(report, time, before)
       } else {
-        expect @player.remove(number) fails rewind.NotRemovable { .. }
+        expect refusal(edit @player, number)
+          == "track {number} isn't in the queue, or it's too late to remove it"
       }
     }
     :fill => {

@@ -71,7 +71,9 @@ NothingToSkip is Shown {
 pub data NotRemovable { track_number: Int }
 
 NotRemovable is Shown {
-  fn text(self) -> Text { "track {@track_number} isn't waiting in the queue" }
+  fn text(self) -> Text {
+    "track {@track_number} isn't in the queue, or it's too late to remove it"
+  }
 }
 
 pub type Player {

@@ -200,5 +200,6 @@ test "a refused command says why" {
   wrong_rate = WrongSampleRate { track: 44_100, player: 48_000 }
   expect wrong_rate.text() == "the track is at 44100 Hz, but the player is at 48000 Hz"
   expect NothingToSkip {}.text() == "there's no track left to skip"
-  expect NotRemovable { track_number: 3 }.text() == "track 3 isn't waiting in the queue"
+  expect NotRemovable { track_number: 3 }.text()
+    == "track 3 isn't in the queue, or it's too late to remove it"
 }

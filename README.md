@@ -95,10 +95,19 @@ sound falls by 1/`fade` a frame, and the share of the rest of the queue rises fr
 track that's fading out can't be skipped again, and a newly queued one doesn't wait for it. Tracks
 that simply follow each other join with no fade.
 
-The volume glides by 100/`fade` points a frame, from wherever it has got to. It changes at once only
-before anything has been filled or played, or when there's no music left beyond the margin. So to
-start a song quietly after a silence, set the volume before you queue it. If a glide begins by
+The volume glides by 100/`fade` points a frame, from wherever it has got to. If a glide begins by
 retracing one that's under way, its report gives the first frame whose volume comes out differently.
+
+The *first frame that can be changed* is the one just beyond the safety margin, or just beyond the
+buffered sound if there's less of that. A track is *queued into silence* if no track sounds at that
+frame, not even one that's fading out. It starts at the latest volume, and no earlier glide carries
+on into it. A volume change is made at once, with no glide, if the first frame that can be changed:
+- is still time 0, as it is even after a fill if the margin is 0,
+- has no track sounding, or
+- is one at which a track was queued into silence.
+
+So to start a song quietly after a silence, set the volume either before you queue it or straight
+afterward.
 
 NOTES.md has the edge cases. demo/main.stet is a longer example, and bench/main.stet times an hour's
 class. With ten seconds buffered at 48 kHz, a command takes about 0.3 ms on an x86-64 server, and
@@ -106,9 +115,8 @@ filling and playing a second of sound takes about 0.05 ms. Each second of a fade
 rendered adds 0.5 to 1 ms.
 
 ## What's proved
-The *first frame that can be changed* is the one just beyond the safety margin, or just beyond the
-buffered sound if there's less of that. A track's *turn* runs from its start until it ends or a skip
-lands on it, and leaves out its fade afterward. A *step* is 1 in a 16-bit sample.
+A track's *turn* runs from its start until it ends or a skip lands on it, and leaves out its fade
+afterward. A *step* is 1 in a 16-bit sample.
 
 The sound:
 - No call rewrites a frame inside the safety margin, throws away buffered sound or changes the
@@ -128,8 +136,12 @@ Fades and glides (mostly in mix_rules.stet):
 - From the first frame that can be changed, the volume moves 100/`fade` points a frame until it's at
   the latest value. A change starts from the volume that was reached, and its report gives the first
   frame that differs.
-- A change is made at once if the first frame that can be changed is time 0, or if no track sounds
-  there. Setting the latest value again changes nothing, even during a glide.
+- A change is made at once if the first frame that can be changed is time 0, if no track sounds
+  there, or if one was queued into silence there. Setting the latest value again changes nothing,
+  even during a glide.
+- A track that's queued into silence is at the latest volume for as long as its first frame can be
+  changed, whatever calls follow (proved.stet). Queuing any other track leaves the glide as it was.
+- No call makes the volume jump between two frames of one track.
 - A skip makes a mix just when it lands partway through a track. That track then loses 1/`fade` a
   frame, the rest of the queue gains as much from 0, and earlier fades go on as they were. After any
   other skip, none of that track is heard from the reported time on.
@@ -190,13 +202,14 @@ Running it:
   range is checked at run time, unless the caller proves it.
 
 ## What's only tested
-- A whole class. The proofs take one call at a time, apart from the two quick skips.
-  tests/foresight.tests compares random classes with a plain renderer that knows every command in
-  advance, with and without fades, matched beats and removals. It also checks that the volume never
-  jumps while a track sounds, over a whole class. test/hour.stet checks each frame and each skip's
-  beat in a full-size hour, at three tempos and with two long intros. test/long_mixes.stet checks
-  each frame of the longest fade, with many tracks fading at once, and with a million queued.
-  test/long_queue.stet checks each frame after removals from a queue of a million.
+- A whole class. The proofs take one call at a time, apart from the two quick skips and the calls
+  after a track is queued into silence. tests/foresight.tests compares random classes with a plain
+  renderer that knows every command in advance, with and without fades, matched beats and removals.
+  It also checks that the volume never jumps while a track sounds, over a whole class.
+  test/hour.stet checks each frame and each skip's beat in a full-size hour, at three tempos and
+  with two long intros. test/long_mixes.stet checks each frame of the longest fade, with many tracks
+  fading at once, and with a million queued. test/long_queue.stet checks each frame after removals
+  from a queue of a million.
 - What `with_tempo` does with a tempo outside those limits, such as 0, and that each of its beats is
   on the very nearest frame. The tests include songs of seven minutes.
 - The reason that a refusal gives, and its message.

@@ -155,3 +155,15 @@ test "the speaker may move, so long as the track's first frame can still be chan
   expect timing(player.set_volume(40)) == (1000, 0)
   check_steady(player, 1000, 4000)
 }
+
+test "with no margin, the volume is there at once until something is played, even after a fill" {
+  var player = Player(Settings { sample_rate: 1000, depth: 1000, margin: 0, fade: 100 })
+  player.enqueue(track_b())
+  player.fill()
+  expect timing(player.set_volume(0)) == (0, 1000)
+  check_steady(player, 0, 0)
+
+  play_until(edit player, 1)
+  expect timing(player.set_volume(100)) == (1, 1000)
+  expect samples(player, [1, 100]) == [100, 10_000]
+}

@@ -1,9 +1,7 @@
 # Notes
 
 ## Open questions about the spec
-1. Is it right to refuse to remove a track that starts inside the safety margin? The ticket says
-   that any track which the speaker hasn't begun can be removed. But that track's first frames can't
-   be rewritten (rule 1), so they would be heard (rule 10). It's refused as too late.
+None.
 
 ## Rules that must always hold
 1. With any settings, sound inside the speaker's safety margin is never rewritten.

@@ -109,6 +109,15 @@ on into it. A volume change is made at once, with no glide, if the first frame t
 So to start a song quietly after a silence, set the volume either before you queue it or straight
 afterward.
 
+Mixing has these limits:
+- A skipped track whose frames run out during its fade stops there, as it would have with no skip.
+- An announcement that starts a mix is faded in like any track, since the player can't tell it from
+  music with no beat.
+- A volume report is about its own command, so it gives the frame where its glide parts from the
+  last one, even if both start on the same frame.
+- A song that's queued too late for a mix's first frame isn't matched, so queue it before you skip.
+- `match_beats` leaves out a lead-in however short the track is.
+
 NOTES.md has the edge cases. demo/main.stet is a longer example, and bench/main.stet times an hour's
 class. With ten seconds buffered at 48 kHz, a command takes about 0.3 ms on an x86-64 server, and
 filling and playing a second of sound takes about 0.05 ms. Each second of a fade or a glide that's

@@ -1,4 +1,5 @@
 # Reviews
+The owner has since settled all eight questions in these two reviews, and README.md has the rules.
 
 ## 2027-01-07, of e4db54d
 No bug was found in the player. Two things that README.md called proved were wrong as worded.

@@ -29,6 +29,13 @@ test "a glide that retraces one that's under way reports where they part" {
   expect samples(player, [148, 149, 150, 151, 2000]) == [7100, 7000, 7000, 7000, 7000]
 }
 
+test "two glides that start on the same frame still report where they part" {
+  var player = playing([track_a()])
+  expect timing(player.set_volume(20)) == (120, 980)
+  expect timing(player.set_volume(0)) == (200, 900)
+  expect samples(player, [120, 199, 200]) == [9900, 2000, 1900]
+}
+
 test "a glide turns back from wherever it has got to" {
   var player = playing([track_a()])
   player.set_volume(40)
@@ -98,6 +105,12 @@ test "a lead-in is left out only if it's at most two seconds long" {
   player.skip()
   expect player.stretches()[1] == stretch(1, 500, 1100, position)
   expect player.remaining() == remaining
+}
+
+test "a lead-in is left out even if it's nearly all of the track" {
+  var player = playing([track_a(), level_track(-10_000, [1990], length: 2000)])
+  player.skip()
+  expect player.stretches()[1] == stretch(1, 500, 510, 1990)
 }
 
 test "a track that entered at its first beat is next skipped on one of its own" {

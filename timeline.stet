@@ -95,7 +95,7 @@ pub fn Timeline.music_end(self) -> Int {
   claim result == 0 or @has_sound_at(result - 1)
   claim every earliest: Int {
     if @is_ready(earliest) {
-      every time in earliest..result { @has_sound_at(time) }
+      @end() <= max(result, earliest) and every time in earliest..result { @has_sound_at(time) }
     }
   }
 

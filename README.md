@@ -150,7 +150,7 @@ Fades and glides (mostly in mix_rules.stet):
   even during a glide.
 - A track that's queued into silence is at the latest volume for as long as its first frame can be
   changed, whatever calls follow (proved.stet). Queuing any other track leaves the glide as it was.
-- No call makes the volume jump between two frames of one track.
+- No call makes the volume move by more than 100/`fade` points between two frames of one track.
 - A skip makes a mix just when it lands partway through a track. That track then loses 1/`fade` a
   frame, the rest of the queue gains as much from 0, and earlier fades go on as they were. After any
   other skip, none of that track is heard from the reported time on.

@@ -1,6 +1,8 @@
-// Sound that's easy to read in a test.
-import ./sound { Frame }
-import ./track { Track }
+// What the tests share: sound that's easy to read, and ways to play it.
+import ./rewind { Fade, Frame, Player, Report, Settings, Stretch, Track }
+
+// At this rate a frame lasts a millisecond.
+pub const test_rate = 1000
 
 // The channels differ, so that a test notices if they're swapped.
 pub fn frames_of(levels: [Int]) -> List<Frame> {
@@ -10,10 +12,73 @@ pub fn frames_of(levels: [Int]) -> List<Frame> {
 // A speaker's buffer that isn't silent, so that a test notices a frame that's left unwritten.
 pub fn stale_frames(count: Size) -> List<Frame> { List.filled(count, Frame { left: 7, right: 7 }) }
 
-// At this rate a frame lasts a millisecond.
-pub const test_rate = 1000
-
 // A track whose frames count up from a level, so that each shows where it came from.
 pub fn ramp(first_level: Int, length: Size, beats: [Int] = []) -> Track {
   Track.new(test_rate, frames_of(List.filled_by(length, i => first_level + i)), beats)
+}
+
+// A track whose frames are all alike, so that a sample shows just its share and the volume.
+pub fn level_track(level: i16, beats: [Int], length: Size = 5000) -> Track {
+  Track(test_rate, List.filled(length, Frame { left: level, right: -level }), beats)
+}
+
+// Steady beats, up to just before `end`.
+pub fn beats_from(first: Int, period: Int, end: Int = 5000) -> List<Int> {
+  List.filled_by((end - first).ceil_div(period), count => first + count * period)
+}
+
+// A player that has its tracks, and hasn't been filled.
+pub fn queued(tracks: [Track], fade: Fade = 100, match_beats: Bool = true) -> Player {
+  var player =
+    Player(Settings { sample_rate: test_rate, depth: 1000, margin: 20, fade, match_beats })
+  for next in tracks { player.enqueue(next) }
+  player
+}
+
+// A full player whose speaker is at 100.
+pub fn playing(tracks: [Track], fade: Fade = 100, match_beats: Bool = true) -> Player {
+  var player = queued(tracks, fade, match_beats)
+  play_until(edit player, 100)
+  player
+}
+
+// Plays up to a time, and leaves the ring full.
+pub fn play_until(edit player: Player, time: Int) {
+  player.fill()
+  while player.now() < time {
+    _ = hear(edit player, min(time - player.now(), player.buffered()))
+    player.fill()
+  }
+}
+
+// Plays frames that have to be in the buffer already.
+pub fn hear(edit player: Player, count: Size) -> List<Frame> {
+  var out = stale_frames(count)
+  expect player.play(edit out) == 0
+  out
+}
+
+// The samples that the class would hear at some times, in order, if there were no more commands.
+pub fn samples(take player: Player, times: [Int]) -> List<Int> {
+  var levels = List<Int>()
+  for time in times {
+    play_until(edit player, time)
+    frame = hear(edit player, 1)[0]
+    expect frame.right == -frame.left
+    levels.push(Int(frame.left))
+  }
+
+  levels
+}
+
+// The message from a removal that has to be refused.
+pub fn refusal(edit player: Player, track_number: Int) -> Text {
+  _ = player.remove(track_number) catch e { return e.text() }
+  panic("track {track_number} was removed")
+}
+
+pub fn timing(report: Report) -> (Int, Int) { (report.time, report.redone) }
+
+pub fn stretch(track_number: Int, start: Int, end: Int, position: Int) -> Stretch {
+  Stretch { start, end, track_number, position }
 }

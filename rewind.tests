@@ -1,4 +1,4 @@
-import ./helpers { frames_of, ramp, stale_frames, test_rate }
+import ./helpers { frames_of, hear, ramp, stale_frames, test_rate }
 
 // A full player, with a margin of 2 frames in a ring of 10.
 fn playing(tracks: [Track]) -> Player {
@@ -8,23 +8,16 @@ fn playing(tracks: [Track]) -> Player {
   player
 }
 
-// Plays frames that have to be in the buffer already.
-fn Player.hear(edit self, count: Size) -> List<Frame> {
-  var out = stale_frames(count)
-  expect @play(edit out) == 0
-  out
-}
-
 test "queued tracks play without a gap, and then there's silence" {
   var player = playing([ramp(10, 3), ramp(20, 4)])
   expect player.remaining() == 7
-  expect player.hear(9) == frames_of([10, 11, 12, 20, 21, 22, 23, 0, 0])
+  expect hear(edit player, 9) == frames_of([10, 11, 12, 20, 21, 22, 23, 0, 0])
   expect player.remaining() == 0
 }
 
 test "a fill adds only what has been played, and remembers where it came from" {
   var player = playing([ramp(10, 6), ramp(20, 30)])
-  _ = player.hear(4)
+  _ = hear(edit player, 4)
   expect player.fill() == 4 and player.fill() == 0
   expect player.stretches() == [
     Stretch { start: 4, end: 6, track_number: 0, position: 4 },
@@ -37,13 +30,13 @@ test "a stall that outlasts the buffer is reported, and the music keeps its plac
   expect player.play(edit out) == 3
   expect out == frames_of([10, 11, 12, 13, 14, 15, 16, 17, 18, 19, 0, 0, 0])
   player.fill()
-  expect player.hear(2) == frames_of([51, 52])
+  expect hear(edit player, 2) == frames_of([51, 52])
 }
 
 test "a track that's queued into silence starts just after the margin" {
   var player = playing([ramp(10, 1)])
   expect player.enqueue(ramp(20, 3)) == Report { time: 2, delay_frames: 2, delay: 2ms, redone: 3 }
-  expect player.hear(6) == frames_of([10, 0, 20, 21, 22, 0])
+  expect hear(edit player, 6) == frames_of([10, 0, 20, 21, 22, 0])
 }
 
 test "a track that's queued beyond the buffer redoes nothing" {
@@ -61,25 +54,25 @@ test "a track at another sample rate is refused" {
 
 test "a track is let go once it has been played" {
   var player = playing([ramp(10, 3), ramp(20, 30)])
-  _ = player.hear(3)
+  _ = hear(edit player, 3)
   player.fill()
   expect player.timeline.frames_from(0) is none
 }
 
 test "a volume change is heard right after the margin" {
   var player = playing([ramp(100, 30)])
-  _ = player.hear(1)
+  _ = hear(edit player, 1)
   expect player.set_volume(0) == Report { time: 3, delay_frames: 2, delay: 2ms, redone: 7 }
   expect player.buffered() == 9
-  expect player.hear(4) == frames_of([101, 102, 0, 0])
+  expect hear(edit player, 4) == frames_of([101, 102, 0, 0])
 }
 
 test "sound is remade from its source, so muting loses nothing" {
   var player = playing([ramp(100, 30)])
   player.set_volume(0)
-  _ = player.hear(1)
+  _ = hear(edit player, 1)
   player.set_volume(100)
-  expect player.hear(4) == frames_of([101, 0, 103, 104])
+  expect hear(edit player, 4) == frames_of([101, 0, 103, 104])
 }
 
 test "a volume change doesn't redo silence, or sound that's at that volume already" {
@@ -90,88 +83,88 @@ test "a volume change doesn't redo silence, or sound that's at that volume alrea
 
 test "a command has less delay than the margin when less than that is buffered" {
   var player = playing([ramp(100, 30)])
-  _ = player.hear(9)
+  _ = hear(edit player, 9)
   expect player.set_volume(50) == Report { time: 10, delay_frames: 1, delay: 1ms, redone: 0 }
   player.fill()
-  expect player.hear(2) == frames_of([109, 55])
+  expect hear(edit player, 2) == frames_of([109, 55])
 }
 
 test "a skip lands on a beat that's just outside the margin" {
   var player = playing([ramp(10, 20, [0, 4, 8]), ramp(50, 20)])
-  _ = player.hear(2)
+  _ = hear(edit player, 2)
   expect player.skip() == Report { time: 4, delay_frames: 2, delay: 2ms, redone: 6 }
-  expect player.hear(4) == frames_of([12, 13, 50, 51])
+  expect hear(edit player, 4) == frames_of([12, 13, 50, 51])
 }
 
 test "a skip passes over a beat that's just inside the margin" {
   var player = playing([ramp(10, 20, [0, 4, 8]), ramp(50, 20)])
-  _ = player.hear(3)
+  _ = hear(edit player, 3)
   expect player.skip() == Report { time: 8, delay_frames: 5, delay: 5ms, redone: 2 }
-  expect player.hear(7) == frames_of([13, 14, 15, 16, 17, 50, 51])
+  expect hear(edit player, 7) == frames_of([13, 14, 15, 16, 17, 50, 51])
 }
 
 test "a skip waits for a beat that's beyond the buffer" {
   var player = playing([ramp(10, 20, [0, 12]), ramp(50, 20)])
   expect player.skip() == Report { time: 12, delay_frames: 12, delay: 12ms, redone: 0 }
-  _ = player.hear(10)
+  _ = hear(edit player, 10)
   player.fill()
-  expect player.hear(4) == frames_of([20, 21, 50, 51])
+  expect hear(edit player, 4) == frames_of([20, 21, 50, 51])
 }
 
 test "a skip after the last beat lands on the end of the track" {
   var player = playing([ramp(10, 4, [1]), ramp(50, 20)])
   expect player.skip() == Report { time: 4, delay_frames: 4, delay: 4ms, redone: 0 }
-  expect player.hear(5) == frames_of([10, 11, 12, 13, 50])
+  expect hear(edit player, 5) == frames_of([10, 11, 12, 13, 50])
 }
 
 test "where two tracks meet at the first frame that can be changed, a skip drops the second" {
   var player = playing([ramp(10, 2, [1]), ramp(50, 20, [5]), ramp(80, 20)])
   expect player.skip() == Report { time: 2, delay_frames: 2, delay: 2ms, redone: 8 }
-  expect player.hear(4) == frames_of([10, 11, 80, 81])
+  expect hear(edit player, 4) == frames_of([10, 11, 80, 81])
 }
 
 test "a skip that removes nothing still counts, so the next one drops the track after" {
   var player = playing([ramp(10, 4, [1]), ramp(50, 20, [5]), ramp(80, 20)])
   expect player.skip().redone == 0
-  _ = player.hear(1)
+  _ = hear(edit player, 1)
   player.fill()
   expect player.skip() == Report { time: 4, delay_frames: 3, delay: 3ms, redone: 7 }
-  expect player.hear(5) == frames_of([11, 12, 13, 80, 81])
+  expect hear(edit player, 5) == frames_of([11, 12, 13, 80, 81])
 }
 
 test "two quick skips pass two tracks on the same beat" {
   var player = playing([ramp(10, 20, [3]), ramp(50, 20, [2]), ramp(80, 20)])
   expect player.skip().time == 3 and player.skip().time == 3
-  expect player.hear(5) == frames_of([10, 11, 12, 80, 81])
+  expect hear(edit player, 5) == frames_of([10, 11, 12, 80, 81])
 }
 
 test "a track keeps its own beats when a skip has moved it and a fill has dropped the one before" {
   var player = playing([ramp(10, 20, [0, 3, 6, 9]), ramp(50, 20, [1, 5, 9]), ramp(80, 20)])
   expect player.skip().time == 3
-  _ = player.hear(4)
+  _ = hear(edit player, 4)
   player.fill()
   expect player.skip().time == 3 + 5
-  expect player.hear(6) == frames_of([51, 52, 53, 54, 80, 81])
+  expect hear(edit player, 6) == frames_of([51, 52, 53, 54, 80, 81])
 }
 
 test "a volume change can overtake a skip without undoing it" {
   var player = playing([ramp(100, 20, [3]), ramp(200, 20)])
   expect player.skip().time == 3 and player.set_volume(50).time == 2
-  expect player.hear(4) == frames_of([100, 101, 51, 100])
+  expect hear(edit player, 4) == frames_of([100, 101, 51, 100])
 }
 
 test "skipping the last track leaves silence, and nothing more to skip" {
   var player = playing([ramp(10, 6, [3])])
   expect player.skip().redone == 3
   expect player.skip() fails NothingToSkip {}
-  expect player.hear(7) == frames_of([10, 11, 12, 0, 0, 0, 0])
+  expect hear(edit player, 7) == frames_of([10, 11, 12, 0, 0, 0, 0])
 }
 
 test "nothing remains of a track that's skipped before it starts" {
   // The music has run out, or it does so inside the margin.
   (played, music_left) = each((0, 1), (3, 0))
   var player = playing([ramp(10, 1)])
-  _ = player.hear(played)
+  _ = hear(edit player, played)
   player.enqueue(ramp(50, 20, [5]))
   player.skip()
   expect player.remaining() == music_left

@@ -2,7 +2,7 @@
 // one goes a frame at a time from the very start, and has no ring and nothing to take back.
 import random
 import rewind { Frame, Player, Report, Settings, Track, Volume }
-import ./level_tracks { refusal }
+import ../helpers { refusal, stale_frames }
 
 type Count = Int where 0 <= it <= 16
 
@@ -225,7 +225,7 @@ fn Class.run(edit self, step: Step) {
       @written = now + @settings.depth
     }
     :play(count) => {
-      var out = List.filled(count, Frame { left: 7, right: 7 })
+      var out = stale_frames(count)
       expect @player.play(edit out) == max(now + count - @written, 0)
       for i, frame in out {
         if now + i >= @written { expect frame == Frame { left: 0, right: 0 } }

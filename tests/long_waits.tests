@@ -1,7 +1,9 @@
 // Skips in an intro, a break or an outro that has no beat, with songs of a minute at 48 kHz.
 import rewind { Frame, Player, Report, Settings, Track }
+import ../helpers { beats_from, hear, play_until }
 
 const rate = 48_000
+const beat = 24_000
 const song_length = 2_880_000
 
 // Each frame shows which song it came from, and where.
@@ -9,28 +11,9 @@ fn frame_of(song: Int, position: Int) -> Frame {
   Frame { left: i16(song + 1), right: i16.wrap(position) }
 }
 
-fn beats_between(first: Int, last: Int) -> List<Int> {
-  List.filled_by((last - first) / 24_000 + 1, count => first + count * 24_000)
-}
-
-const plain = beats_between(0, song_length - 1)
-const intro = beats_between(720_000, song_length - 1)
-const outro = beats_between(0, 1_440_000)
-
-// Plays up to a time, and leaves the ring full.
-fn play_until(edit player: Player, time: Int) {
-  player.fill()
-  while player.now() < time {
-    _ = hear(edit player, min(time - player.now(), player.buffered()))
-    player.fill()
-  }
-}
-
-fn hear(edit player: Player, count: Size) -> List<Frame> {
-  var out = List.filled(count, Frame { left: 7, right: 7 })
-  expect player.play(edit out) == 0
-  out
-}
+const plain = beats_from(0, beat, song_length)
+const intro = beats_from(720_000, beat, song_length)
+const outro = beats_from(0, beat, 1_440_000 + 1)
 
 // A full player that has reached a time. Each song is given by its beats.
 fn playing(songs: [List<Int>], time: Int) -> Player {

@@ -1,6 +1,6 @@
 // Glides, fades and matched beats, in tracks whose samples are all alike. A frame is a millisecond.
 import rewind { Report, Track }
-import ./level_tracks {
+import ../helpers {
   beats_from, hear, level_track, play_until, playing, queued, samples, stretch, timing,
 }
 

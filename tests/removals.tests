@@ -1,6 +1,6 @@
 // Taking a track out of the queue. A frame is a millisecond.
 import rewind { NotRemovable, NothingToSkip, Player, Report, Track }
-import ./level_tracks {
+import ../helpers {
   beats_from, level_track, play_until, playing, queued, refusal, samples, stretch, timing,
 }
 

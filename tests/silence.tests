@@ -1,6 +1,6 @@
 // The volume of a track that's queued into silence. A frame is a millisecond, except at full size.
 import rewind { Frame, Player, Settings, Track }
-import ./level_tracks { beats_from, hear, level_track, play_until, queued, samples, timing }
+import ../helpers { beats_from, hear, level_track, play_until, queued, samples, timing }
 
 fn track_a() -> Track { level_track(10_000, [0, 250, 500], length: 600) }
 fn track_b() -> Track { level_track(10_000, beats_from(0, 500)) }

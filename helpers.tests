@@ -1,8 +1,13 @@
 // What the tests share: sound that's easy to read, and ways to play it.
-import ./rewind { Fade, Frame, Player, Report, Settings, Stretch, Track }
+import ./rewind { Frame, Player, Report, Settings, Stretch, Track }
 
 // At this rate a frame lasts a millisecond.
 pub const test_rate = 1000
+
+// The usual settings. Each name says which of `fade` and `match_beats` are on.
+pub const no_mixing = Settings { sample_rate: test_rate, depth: 1000, margin: 20 }
+pub const fade_only = Settings { ..no_mixing, fade: 100 }
+pub const fade_and_match = Settings { ..fade_only, match_beats: true }
 
 // The channels differ, so that a test notices if they're swapped.
 pub fn frames_of(levels: [Int]) -> List<Frame> {
@@ -28,17 +33,16 @@ pub fn beats_from(first: Int, period: Int, end: Int = 5000) -> List<Int> {
 }
 
 // A player that has its tracks, and hasn't been filled.
-pub fn queued(tracks: [Track], fade: Fade = 100, match_beats: Bool = true) -> Player {
-  var player =
-    Player(Settings { sample_rate: test_rate, depth: 1000, margin: 20, fade, match_beats })
-  for next in tracks { player.enqueue(next) }
+pub fn unfilled_player(settings: Settings, tracks: [Track]) -> Player {
+  var player = Player(settings)
+  for track in tracks { player.enqueue(track) }
   player
 }
 
-// A full player whose speaker is at 100.
-pub fn playing(tracks: [Track], fade: Fade = 100, match_beats: Bool = true) -> Player {
-  var player = queued(tracks, fade, match_beats)
-  play_until(edit player, 100)
+// A full player that has played up to a time, with no dropout.
+pub fn player_at(time: Int, settings: Settings, tracks: [Track]) -> Player {
+  var player = unfilled_player(settings, tracks)
+  play_until(edit player, time)
   player
 }
 

@@ -1,7 +1,8 @@
 // Glides, fades and matched beats, in tracks whose samples are all alike. A frame is a millisecond.
-import rewind { Report, Track }
+import rewind { Report, Settings, Track }
 import ../helpers {
-  beats_from, hear, level_track, play_until, playing, queued, samples, stretch, timing,
+  beats_from, fade_and_match, fade_only, hear, level_track, play_until, player_at, samples, stretch,
+  timing, unfilled_player,
 }
 
 fn track_a() -> Track { level_track(10_000, beats_from(0, 500)) }
@@ -9,20 +10,20 @@ fn track_b() -> Track { level_track(-10_000, beats_from(140, 400)) }
 fn track_c() -> Track { level_track(20_000, beats_from(60, 500)) }
 
 test "the volume glides a step each frame, and stays where it arrives" {
-  var player = playing([track_a()])
+  var player = player_at(100, fade_and_match, [track_a()])
   expect timing(player.set_volume(40)) == (120, 980)
   expect samples(player, [119, 120, 149, 179, 180, 1099, 1100, 4999])
     == [10_000, 9900, 7000, 4000, 4000, 4000, 4000, 4000]
 }
 
 test "a volume that's set before the first fill is there at once" {
-  var player = queued([track_a()])
+  var player = unfilled_player(fade_and_match, [track_a()])
   expect timing(player.set_volume(40)) == (0, 0)
   expect samples(player, [0]) == [4000]
 }
 
 test "a glide that retraces one that's under way reports where they part" {
-  var player = playing([track_a()])
+  var player = player_at(100, fade_and_match, [track_a()])
   player.set_volume(40)
   play_until(edit player, 110)
   expect player.set_volume(70) == Report { time: 150, delay_frames: 40, delay: 40ms, redone: 960 }
@@ -30,14 +31,14 @@ test "a glide that retraces one that's under way reports where they part" {
 }
 
 test "two glides that start on the same frame still report where they part" {
-  var player = playing([track_a()])
+  var player = player_at(100, fade_and_match, [track_a()])
   expect timing(player.set_volume(20)) == (120, 980)
   expect timing(player.set_volume(0)) == (200, 900)
   expect samples(player, [120, 199, 200]) == [9900, 2000, 1900]
 }
 
 test "a glide turns back from wherever it has got to" {
-  var player = playing([track_a()])
+  var player = player_at(100, fade_and_match, [track_a()])
   player.set_volume(40)
   play_until(edit player, 110)
   expect timing(player.set_volume(100)) == (130, 980)
@@ -45,7 +46,7 @@ test "a glide turns back from wherever it has got to" {
 }
 
 test "setting the latest volume again doesn't disturb its glide" {
-  var player = playing([track_a()])
+  var player = player_at(100, fade_and_match, [track_a()])
   player.set_volume(40)
   play_until(edit player, 110)
   expect timing(player.set_volume(40)) == (130, 0)
@@ -53,7 +54,7 @@ test "setting the latest volume again doesn't disturb its glide" {
 }
 
 test "a volume that's set in silence is there at once, and so is another on that frame" {
-  var player = playing([])
+  var player = player_at(100, fade_and_match, [])
   expect timing(player.set_volume(40)) == (120, 0)
   player.enqueue(track_a())
   expect samples(player, [119, 120]) == [0, 4000]
@@ -63,21 +64,22 @@ test "a volume that's set in silence is there at once, and so is another on that
 }
 
 test "a volume is there at once if the music ends on the first frame that can be changed" {
-  var player = playing([level_track(10_000, [], length: 120)])
+  var player = player_at(100, fade_and_match, [level_track(10_000, [], length: 120)])
   expect timing(player.set_volume(40)) == (120, 0)
   expect player.enqueue(track_a()).time == 120
   expect samples(player, [119, 120]) == [10_000, 4000]
 }
 
 test "a glide runs on through a dropout" {
-  var player = playing([track_a()], fade: 10_000), out = List.filled(2019, rewind.silence)
+  settings = Settings { ..fade_and_match, fade: 10_000 }
+  var player = player_at(100, settings, [track_a()]), out = List.filled(2019, rewind.silence)
   player.set_volume(0)
   expect player.play(edit out) == 1019
   expect samples(player, [2119]) == [8000]
 }
 
 test "a skipped track fades out while the next fades in" {
-  var player = playing([track_a(), track_b()])
+  var player = player_at(100, fade_and_match, [track_a(), track_b()])
   expect timing(player.skip()) == (500, 600)
   expect samples(player, [499, 500, 549, 599]) == [10_000, 9800, 0, -10_000]
   expect player.stretches() == [stretch(0, 100, 599, 100), stretch(1, 500, 1100, 140)]
@@ -85,7 +87,7 @@ test "a skipped track fades out while the next fades in" {
 }
 
 test "without Match beats, the next track enters at its first frame" {
-  var player = playing([track_a(), track_b()], match_beats: false)
+  var player = player_at(100, fade_only, [track_a(), track_b()])
   expect timing(player.skip()) == (500, 600)
   expect samples(player, [499, 500, 549, 599]) == [10_000, 9800, 0, -10_000]
   expect player.stretches() == [stretch(0, 100, 599, 100), stretch(1, 500, 1100, 0)]
@@ -93,7 +95,8 @@ test "without Match beats, the next track enters at its first frame" {
 }
 
 test "beats are matched even with no fade" {
-  var player = playing([track_a(), track_b()], fade: each(0, 1))
+  settings = Settings { ..fade_and_match, fade: each(0, 1) }
+  var player = player_at(100, settings, [track_a(), track_b()])
   player.skip()
   expect player.stretches() == [stretch(0, 100, 500, 100), stretch(1, 500, 1100, 140)]
   expect samples(player, [499, 500]) == [10_000, -10_000]
@@ -101,20 +104,21 @@ test "beats are matched even with no fade" {
 
 test "a lead-in is left out only if it's at most two seconds long" {
   (beat, position, remaining) = each((2000, 2000, 3400), (2001, 0, 5400))
-  var player = playing([track_a(), level_track(-10_000, [beat])])
+  var player = player_at(100, fade_and_match, [track_a(), level_track(-10_000, [beat])])
   player.skip()
   expect player.stretches()[1] == stretch(1, 500, 1100, position)
   expect player.remaining() == remaining
 }
 
 test "a lead-in is left out even if it's nearly all of the track" {
-  var player = playing([track_a(), level_track(-10_000, [1990], length: 2000)])
+  var player =
+    player_at(100, fade_and_match, [track_a(), level_track(-10_000, [1990], length: 2000)])
   player.skip()
   expect player.stretches()[1] == stretch(1, 500, 510, 1990)
 }
 
 test "a track that entered at its first beat is next skipped on one of its own" {
-  var player = playing([track_a(), track_b(), track_c()])
+  var player = player_at(100, fade_and_match, [track_a(), track_b(), track_c()])
   player.skip()
   play_until(edit player, 510)
   expect player.skip().time == 900
@@ -122,14 +126,14 @@ test "a track that entered at its first beat is next skipped on one of its own" 
 }
 
 test "a track that a second press drops is never heard" {
-  var player = playing([track_a(), track_b(), track_c()])
+  var player = player_at(100, fade_and_match, [track_a(), track_b(), track_c()])
   expect timing(player.skip()) == (500, 600) and timing(player.skip()) == (500, 600)
   expect samples(player, [500, 549, 599]) == [10_100, 15_000, 20_000]
   expect player.stretches() == [stretch(0, 100, 599, 100), stretch(2, 500, 1100, 60)]
 }
 
 test "a track that's skipped as it rises fades from the share that it had" {
-  var player = playing([track_a(), level_track(10_000, []), track_c()])
+  var player = player_at(100, fade_and_match, [track_a(), level_track(10_000, []), track_c()])
   player.skip()
   play_until(edit player, 510)
   expect timing(player.skip()) == (530, 980)
@@ -139,7 +143,7 @@ test "a track that's skipped as it rises fades from the share that it had" {
 }
 
 test "the last track fades to silence, and one that's queued later doesn't wait for it" {
-  var player = playing([track_a()])
+  var player = player_at(100, fade_and_match, [track_a()])
   expect timing(player.skip()) == (500, 600)
   expect samples(player, [549, 598, 599]) == [5000, 100, 0]
   expect player.remaining() == 499
@@ -153,27 +157,27 @@ test "the last track fades to silence, and one that's queued later doesn't wait 
 fn short_a() -> Track { level_track(10_000, [0, 500], length: 540) }
 
 test "a fade stops when the track's frames run out, and the rise goes on" {
-  var player = playing([short_a(), track_b()])
+  var player = player_at(100, fade_and_match, [short_a(), track_b()])
   expect player.skip().time == 500
   expect samples(player, [539, 540, 599]) == [2000, -4100, -10_000]
 }
 
 test "a skip that lands on a track's end makes no mix" {
-  var player = queued([short_a(), track_b()])
-  play_until(edit player, 490)
+  var player = player_at(490, fade_and_match, [short_a(), track_b()])
   expect timing(player.skip()) == (540, 0)
   expect player.stretches() == [stretch(0, 490, 540, 490), stretch(1, 540, 1490, 0)]
   expect samples(player, [539, 540]) == [10_000, -10_000]
 }
 
 test "the rise carries on from one track to the next" {
-  var player = playing([track_a(), level_track(-10_000, [], length: 30), track_c()])
+  var player =
+    player_at(100, fade_and_match, [track_a(), level_track(-10_000, [], length: 30), track_c()])
   player.skip()
   expect samples(player, [529, 530, 599]) == [4000, 13_100, 20_000]
 }
 
 test "a track that's queued during a fade joins the rise where it has got to" {
-  var player = playing([track_a()])
+  var player = player_at(100, fade_and_match, [track_a()])
   player.skip()
   play_until(edit player, 510)
   expect timing(player.enqueue(track_b())) == (530, 980)
@@ -182,7 +186,7 @@ test "a track that's queued during a fade joins the rise where it has got to" {
 }
 
 test "the volume glides under a track that's only fading out" {
-  var player = playing([track_a()])
+  var player = player_at(100, fade_and_match, [track_a()])
   player.skip()
   play_until(edit player, 510)
   expect timing(player.set_volume(0)) == (530, 69)
@@ -190,7 +194,9 @@ test "the volume glides under a track that's only fading out" {
 }
 
 test "a mix runs on through a dropout" {
-  var player = playing([track_a(), track_b()], fade: 2000), out = List.filled(1399, rewind.silence)
+  settings = Settings { ..fade_and_match, fade: 2000 }
+  var player = player_at(100, settings, [track_a(), track_b()])
+  var out = List.filled(1399, rewind.silence)
   player.skip()
   expect player.play(edit out) == 399
   expect samples(player, [1499, 1999]) == [0, -5000]
@@ -198,7 +204,7 @@ test "a mix runs on through a dropout" {
 
 test "a mix of the loudest samples doesn't clip" {
   level: i16 = each(32_767, -32_767)
-  var player = playing(List.filled(4, level_track(level, [])))
+  var player = player_at(100, fade_and_match, List.filled(4, level_track(level, [])))
   for time in [100, 150, 175] {
     play_until(edit player, time)
     player.skip()

@@ -1,16 +1,14 @@
 // Taking a track out of the queue. A frame is a millisecond.
-import rewind { NotRemovable, NothingToSkip, Player, Report, Track }
+import rewind { NotRemovable, NothingToSkip, Player, Report, Settings, Track }
 import ../helpers {
-  beats_from, level_track, play_until, playing, queued, refusal, samples, stretch, timing,
+  beats_from, fade_and_match, fade_only, level_track, no_mixing, play_until, player_at, refusal,
+  samples, stretch, timing, unfilled_player,
 }
 
 fn track_a() -> Track { level_track(10_000, [0, 250, 500], length: 600) }
 fn track_b() -> Track { level_track(-10_000, [40], length: 300) }
 fn track_c() -> Track { level_track(20_000, beats_from(60, 500)) }
 fn track_d() -> Track { level_track(5000, []) }
-
-// A full player whose speaker is at 100, with no fade and no matched beats.
-fn plain(tracks: [Track]) -> Player { playing(tracks, fade: 0, match_beats: false) }
 
 fn check_refused(edit player: Player, track_number: Int) {
   before = (player.stretches(), player.remaining(), player.buffered())
@@ -19,8 +17,7 @@ fn check_refused(edit player: Player, track_number: Int) {
 }
 
 test "the next track starts where a removed one would have, with no mix, and keeps its number" {
-  (fade, match_beats) = each((0, false), (100, true))
-  var player = playing([track_a(), track_b(), track_c()], fade, match_beats)
+  var player = player_at(100, each(no_mixing, fade_and_match), [track_a(), track_b(), track_c()])
   expect player.remove(1) == Report { time: 600, delay_frames: 500, delay: 500ms, redone: 500 }
   expect samples(player, [599, 600]) == [10_000, 20_000]
   expect player.stretches() == [stretch(0, 100, 600, 100), stretch(2, 600, 1100, 0)]
@@ -32,7 +29,7 @@ test "the next track starts where a removed one would have, with no mix, and kee
 }
 
 test "removing a track that's beyond the buffer redoes nothing" {
-  var player = plain([track_a(), track_c(), track_b()])
+  var player = player_at(100, no_mixing, [track_a(), track_c(), track_b()])
   stretches = player.stretches()
   expect player.remaining() == 5800
   expect timing(player.remove(2)) == (5600, 0)
@@ -40,7 +37,7 @@ test "removing a track that's beyond the buffer redoes nothing" {
 }
 
 test "removing the last track leaves silence, and its number isn't used again" {
-  var player = plain([track_a(), track_b()])
+  var player = player_at(100, no_mixing, [track_a(), track_b()])
   expect timing(player.remove(1)) == (600, 300)
   expect samples(player, [599, 600, 899, 1099]) == [10_000, 0, 0, 0]
   expect player.remaining() == 500
@@ -50,32 +47,32 @@ test "removing the last track leaves silence, and its number isn't used again" {
 }
 
 test "a track that's playing, or a number that no track has, is refused" {
-  var player = plain([track_a(), track_b(), track_c()])
+  var player = player_at(100, no_mixing, [track_a(), track_b(), track_c()])
   check_refused(edit player, each(0, 3, -1, Int.min_value(), Int.max_value()))
 }
 
 test "a track can't be removed twice" {
-  var player = plain([track_a(), track_b(), track_c()])
+  var player = player_at(100, no_mixing, [track_a(), track_b(), track_c()])
   player.remove(1)
   check_refused(edit player, 1)
   expect player.remove(1) fails NotRemovable { track_number: 1 }
 }
 
 test "a track that has been skipped can't be removed" {
-  var player = plain([track_a(), track_b(), track_c()])
+  var player = player_at(100, no_mixing, [track_a(), track_b(), track_c()])
   player.skip()
   player.skip()
   check_refused(edit player, 1)
 }
 
 test "a track that's over can't be removed" {
-  var player = plain([track_a(), track_b(), track_c()])
+  var player = player_at(100, no_mixing, [track_a(), track_b(), track_c()])
   play_until(edit player, 1000)
   check_refused(edit player, 1)
 }
 
 test "a track can be removed until its first frame is inside the margin" {
-  var player = plain([track_a(), track_b(), track_c()]), later = copy player
+  var player = player_at(100, no_mixing, [track_a(), track_b(), track_c()]), later = copy player
   play_until(edit player, 580)
   expect player.remove(1) == Report { time: 600, delay_frames: 20, delay: 20ms, redone: 980 }
 
@@ -84,7 +81,7 @@ test "a track can be removed until its first frame is inside the margin" {
 }
 
 test "a refusal is true both of a track that's about to play and of one that was never queued" {
-  var player = queued([track_a(), level_track(10_000, beats_from(0, 500))], match_beats: false)
+  var player = unfilled_player(fade_only, [track_a(), level_track(10_000, beats_from(0, 500))])
   var later = copy player
   play_until(edit player, 580)
   expect timing(player.remove(1)) == (600, 980)
@@ -95,7 +92,8 @@ test "a refusal is true both of a track that's about to play and of one that was
 }
 
 test "a track that began in a dropout can't be removed, but one that's due as it ends can" {
-  var player = queued([track_a(), track_b(), track_c()], fade: 0), later = copy player
+  settings = Settings { ..no_mixing, match_beats: true }
+  var player = unfilled_player(settings, [track_a(), track_b(), track_c()]), later = copy player
   var out = List.filled(601, rewind.silence)
   expect player.play(edit out[..600]) == 600
   expect timing(player.remove(1)) == (600, 0)
@@ -106,7 +104,7 @@ test "a track that began in a dropout can't be removed, but one that's due as it
 }
 
 test "a skip spends no press on a removed track" {
-  var player = plain([track_a(), track_b(), track_c(), track_d()])
+  var player = player_at(100, no_mixing, [track_a(), track_b(), track_c(), track_d()])
   expect timing(player.remove(2)) == (900, 200)
   expect player.skip().time == 250
   expect player.stretches()
@@ -121,7 +119,7 @@ test "a skip spends no press on a removed track" {
 }
 
 test "the next track takes a removed one's place on a mix's first frame" {
-  var player = playing([track_a(), track_b(), track_c()])
+  var player = player_at(100, fade_and_match, [track_a(), track_b(), track_c()])
   expect player.skip().time == 250
   expect timing(player.remove(1)) == (250, 850)
   expect player.stretches() == [stretch(0, 100, 349, 100), stretch(2, 250, 1100, 60)]
@@ -130,7 +128,7 @@ test "the next track takes a removed one's place on a mix's first frame" {
 }
 
 test "a fade and a glide go on when the track that was to rise under them is removed" {
-  var player = playing([track_a(), track_b()], fade: 1000)
+  var player = player_at(100, Settings { ..fade_and_match, fade: 1000 }, [track_a(), track_b()])
   player.skip()
   player.set_volume(0)
   expect timing(player.remove(1)) == (250, 260)
@@ -139,7 +137,7 @@ test "a fade and a glide go on when the track that was to rise under them is rem
 }
 
 test "the first track can be removed before the first fill" {
-  var player = queued([track_a(), track_b()], fade: 0, match_beats: false)
+  var player = unfilled_player(no_mixing, [track_a(), track_b()])
   expect timing(player.remove(0)) == (0, 0)
   player.fill()
   expect player.stretches() == [stretch(1, 0, 300, 0)]

@@ -1,20 +1,13 @@
 // The volume of a track that's queued into silence. A frame is a millisecond, except at full size.
 import rewind { Frame, Player, Settings, Track }
-import ../helpers { beats_from, hear, level_track, play_until, queued, samples, timing }
+import ../helpers {
+  beats_from, fade_only, hear, level_track, play_until, player_at, samples, timing,
+}
 
 fn track_a() -> Track { level_track(10_000, [0, 250, 500], length: 600) }
 fn track_b() -> Track { level_track(10_000, beats_from(0, 500)) }
 
-// A full player whose tracks were queued before its first fill, with its speaker at a time.
-fn player_at(time: Int, tracks: [Track]) -> Player {
-  var player = queued(tracks, match_beats: false)
-  play_until(edit player, time)
-  player
-}
-
-fn full_size_player() -> Player {
-  Player(Settings { sample_rate: 48_000, depth: 480_000, margin: 960, fade: 96_000 })
-}
+const full_size = Settings { sample_rate: 48_000, depth: 480_000, margin: 960, fade: 96_000 }
 
 fn full_size_song() -> Track {
   Track.with_tempo(48_000, List.filled(48_000 * 60, Frame { left: 10_000, right: -10_000 }), 120.0)
@@ -32,9 +25,7 @@ fn check_steady(take player: Player, from: Int, level: i16) {
 }
 
 test "a song is silent if the player was muted just before the last one ended" {
-  var player = full_size_player()
-  player.enqueue(full_size_song())
-  play_until(edit player, 2_870_000)
+  var player = player_at(2_870_000, full_size, [full_size_song()])
   player.set_volume(0)
   play_until(edit player, 2_885_000)
   if each(false, true) { player.set_volume(0) }
@@ -43,7 +34,7 @@ test "a song is silent if the player was muted just before the last one ended" {
 }
 
 test "muting again in silence redoes nothing, and the next track is silent" {
-  var player = player_at(570, [track_a()])
+  var player = player_at(570, fade_only, [track_a()])
   expect timing(player.set_volume(0)) == (590, 10)
   expect samples(player, [590, 599]) == [9900, 9000]
 
@@ -54,7 +45,7 @@ test "muting again in silence redoes nothing, and the next track is silent" {
 }
 
 test "no glide carries on into a track that's queued into silence" {
-  var player = player_at(570, [track_a()])
+  var player = player_at(570, fade_only, [track_a()])
   player.set_volume(40)
   play_until(edit player, 610)
   expect timing(player.enqueue(track_b())) == (630, 980)
@@ -62,7 +53,7 @@ test "no glide carries on into a track that's queued into silence" {
 }
 
 test "it's silence if the music ends on the first frame that can be changed" {
-  var player = player_at(570, [track_a()])
+  var player = player_at(570, fade_only, [track_a()])
   player.set_volume(0)
   play_until(edit player, 580)
   expect timing(player.enqueue(track_b())) == (600, 980)
@@ -71,7 +62,7 @@ test "it's silence if the music ends on the first frame that can be changed" {
 }
 
 test "a glide carries on into a track that's queued a frame before the silence" {
-  var player = player_at(570, [track_a()])
+  var player = player_at(570, fade_only, [track_a()])
   player.set_volume(0)
   play_until(edit player, 579)
   expect timing(player.enqueue(track_b())) == (600, 979)
@@ -79,8 +70,7 @@ test "a glide carries on into a track that's queued a frame before the silence" 
 }
 
 test "in silence, a song is muted whether that's before or after it's queued" {
-  var player = full_size_player()
-  play_until(edit player, 48_000)
+  var player = player_at(48_000, full_size, [])
   is_muted_first = each(true, false)
   if is_muted_first { player.set_volume(0) }
   player.enqueue(full_size_song())
@@ -89,14 +79,14 @@ test "in silence, a song is muted whether that's before or after it's queued" {
 }
 
 test "a volume that's set just after a track is queued into silence is there at once" {
-  var player = player_at(100, [])
+  var player = player_at(100, fade_only, [])
   expect timing(player.enqueue(track_b())) == (120, 980)
   expect timing(player.set_volume(40)) == (120, 980)
   check_steady(player, 120, 4000)
 }
 
 test "the last of several volumes is the one that the track starts at" {
-  var player = player_at(100, [])
+  var player = player_at(100, fade_only, [])
   player.set_volume(0)
   player.enqueue(track_b())
   player.set_volume(70)
@@ -108,7 +98,7 @@ test "the last of several volumes is the one that the track starts at" {
 }
 
 test "it's at once too for a track that a skip or a removal brings to that frame" {
-  var player = player_at(100, [])
+  var player = player_at(100, fade_only, [])
   player.enqueue(track_a())
   player.enqueue(track_b())
   if each(true, false) { player.skip() } else { player.remove(0) }
@@ -117,7 +107,7 @@ test "it's at once too for a track that a skip or a removal brings to that frame
 }
 
 test "the volume glides once the track's first frame is inside the margin" {
-  var player = player_at(100, [])
+  var player = player_at(100, fade_only, [])
   player.enqueue(track_b())
   play_until(edit player, 101)
   expect timing(player.set_volume(40)) == (121, 980)
@@ -125,13 +115,13 @@ test "the volume glides once the track's first frame is inside the margin" {
 }
 
 test "the volume glides from the first frame of a track that wasn't queued into silence" {
-  var player = player_at(580, [track_a(), track_b()])
+  var player = player_at(580, fade_only, [track_a(), track_b()])
   expect timing(player.set_volume(0)) == (600, 980)
   expect samples(player, [599, 600, 649]) == [10_000, 9900, 5000]
 }
 
 test "it isn't silence while a track is fading out" {
-  var player = player_at(100, [track_b()])
+  var player = player_at(100, fade_only, [track_b()])
   expect player.skip().time == 500
   play_until(edit player, 510)
   expect player.enqueue(track_a()).time == 530
@@ -140,7 +130,7 @@ test "it isn't silence while a track is fading out" {
 }
 
 test "a track that's queued in a dropout starts at a volume that's set before the next fill" {
-  var player = queued([], match_beats: false), out = List.filled(100, rewind.silence)
+  var player = Player(fade_only), out = List.filled(100, rewind.silence)
   expect player.play(edit out) == 100
   expect timing(player.enqueue(track_b())) == (100, 0)
   expect timing(player.set_volume(40)) == (100, 0)
@@ -148,7 +138,7 @@ test "a track that's queued in a dropout starts at a volume that's set before th
 }
 
 test "the speaker may move, so long as the track's first frame can still be changed" {
-  var player = player_at(0, [])
+  var player = player_at(0, fade_only, [])
   _ = hear(edit player, 990)
   expect timing(player.enqueue(track_b())) == (1000, 0)
   _ = hear(edit player, 5)
@@ -157,9 +147,7 @@ test "the speaker may move, so long as the track's first frame can still be chan
 }
 
 test "with no margin, the volume is there at once until something is played, even after a fill" {
-  var player = Player(Settings { sample_rate: 1000, depth: 1000, margin: 0, fade: 100 })
-  player.enqueue(track_b())
-  player.fill()
+  var player = player_at(0, Settings { ..fade_only, margin: 0 }, [track_b()])
   expect timing(player.set_volume(0)) == (0, 1000)
   check_steady(player, 0, 0)
 

@@ -1,29 +1,25 @@
 // Glides, fades and matched beats, in tracks whose samples are all alike. A frame is a millisecond.
 import rewind { Report, Settings, Track }
 import ../helpers {
-  beats_from, fade_and_match, fade_only, hear, level_track, play_until, player_at, samples, stretch,
-  timing, unfilled_player,
+  fade_and_match, fade_only, hear, inverted_song, level_track, long_song, loud_song, play_until,
+  player_at, samples, stretch, timing, unfilled_player,
 }
 
-fn track_a() -> Track { level_track(10_000, beats_from(0, 500)) }
-fn track_b() -> Track { level_track(-10_000, beats_from(140, 400)) }
-fn track_c() -> Track { level_track(20_000, beats_from(60, 500)) }
-
 test "the volume glides a step each frame, and stays where it arrives" {
-  var player = player_at(100, fade_and_match, [track_a()])
+  var player = player_at(100, fade_and_match, [long_song()])
   expect timing(player.set_volume(40)) == (120, 980)
   expect samples(player, [119, 120, 149, 179, 180, 1099, 1100, 4999])
     == [10_000, 9900, 7000, 4000, 4000, 4000, 4000, 4000]
 }
 
 test "a volume that's set before the first fill is there at once" {
-  var player = unfilled_player(fade_and_match, [track_a()])
+  var player = unfilled_player(fade_and_match, [long_song()])
   expect timing(player.set_volume(40)) == (0, 0)
   expect samples(player, [0]) == [4000]
 }
 
 test "a glide that retraces one that's under way reports where they part" {
-  var player = player_at(100, fade_and_match, [track_a()])
+  var player = player_at(100, fade_and_match, [long_song()])
   player.set_volume(40)
   play_until(edit player, 110)
   expect player.set_volume(70) == Report { time: 150, delay_frames: 40, delay: 40ms, redone: 960 }
@@ -31,14 +27,14 @@ test "a glide that retraces one that's under way reports where they part" {
 }
 
 test "two glides that start on the same frame still report where they part" {
-  var player = player_at(100, fade_and_match, [track_a()])
+  var player = player_at(100, fade_and_match, [long_song()])
   expect timing(player.set_volume(20)) == (120, 980)
   expect timing(player.set_volume(0)) == (200, 900)
   expect samples(player, [120, 199, 200]) == [9900, 2000, 1900]
 }
 
 test "a glide turns back from wherever it has got to" {
-  var player = player_at(100, fade_and_match, [track_a()])
+  var player = player_at(100, fade_and_match, [long_song()])
   player.set_volume(40)
   play_until(edit player, 110)
   expect timing(player.set_volume(100)) == (130, 980)
@@ -46,7 +42,7 @@ test "a glide turns back from wherever it has got to" {
 }
 
 test "setting the latest volume again doesn't disturb its glide" {
-  var player = player_at(100, fade_and_match, [track_a()])
+  var player = player_at(100, fade_and_match, [long_song()])
   player.set_volume(40)
   play_until(edit player, 110)
   expect timing(player.set_volume(40)) == (130, 0)
@@ -56,7 +52,7 @@ test "setting the latest volume again doesn't disturb its glide" {
 test "a volume that's set in silence is there at once, and so is another on that frame" {
   var player = player_at(100, fade_and_match, [])
   expect timing(player.set_volume(40)) == (120, 0)
-  player.enqueue(track_a())
+  player.enqueue(long_song())
   expect samples(player, [119, 120]) == [0, 4000]
 
   expect timing(player.set_volume(70)) == (120, 980)
@@ -66,20 +62,20 @@ test "a volume that's set in silence is there at once, and so is another on that
 test "a volume is there at once if the music ends on the first frame that can be changed" {
   var player = player_at(100, fade_and_match, [level_track(10_000, [], length: 120)])
   expect timing(player.set_volume(40)) == (120, 0)
-  expect player.enqueue(track_a()).time == 120
+  expect player.enqueue(long_song()).time == 120
   expect samples(player, [119, 120]) == [10_000, 4000]
 }
 
 test "a glide runs on through a dropout" {
   settings = Settings { ..fade_and_match, fade: 10_000 }
-  var player = player_at(100, settings, [track_a()]), out = List.filled(2019, rewind.silence)
+  var player = player_at(100, settings, [long_song()]), out = List.filled(2019, rewind.silence)
   player.set_volume(0)
   expect player.play(edit out) == 1019
   expect samples(player, [2119]) == [8000]
 }
 
 test "a skipped track fades out while the next fades in" {
-  var player = player_at(100, fade_and_match, [track_a(), track_b()])
+  var player = player_at(100, fade_and_match, [long_song(), inverted_song()])
   expect timing(player.skip()) == (500, 600)
   expect samples(player, [499, 500, 549, 599]) == [10_000, 9800, 0, -10_000]
   expect player.stretches() == [stretch(0, 100, 599, 100), stretch(1, 500, 1100, 140)]
@@ -87,7 +83,7 @@ test "a skipped track fades out while the next fades in" {
 }
 
 test "without Match beats, the next track enters at its first frame" {
-  var player = player_at(100, fade_only, [track_a(), track_b()])
+  var player = player_at(100, fade_only, [long_song(), inverted_song()])
   expect timing(player.skip()) == (500, 600)
   expect samples(player, [499, 500, 549, 599]) == [10_000, 9800, 0, -10_000]
   expect player.stretches() == [stretch(0, 100, 599, 100), stretch(1, 500, 1100, 0)]
@@ -96,7 +92,7 @@ test "without Match beats, the next track enters at its first frame" {
 
 test "beats are matched even with no fade" {
   settings = Settings { ..fade_and_match, fade: each(0, 1) }
-  var player = player_at(100, settings, [track_a(), track_b()])
+  var player = player_at(100, settings, [long_song(), inverted_song()])
   player.skip()
   expect player.stretches() == [stretch(0, 100, 500, 100), stretch(1, 500, 1100, 140)]
   expect samples(player, [499, 500]) == [10_000, -10_000]
@@ -104,7 +100,7 @@ test "beats are matched even with no fade" {
 
 test "a lead-in is left out only if it's at most two seconds long" {
   (beat, position, remaining) = each((2000, 2000, 3400), (2001, 0, 5400))
-  var player = player_at(100, fade_and_match, [track_a(), level_track(-10_000, [beat])])
+  var player = player_at(100, fade_and_match, [long_song(), level_track(-10_000, [beat])])
   player.skip()
   expect player.stretches()[1] == stretch(1, 500, 1100, position)
   expect player.remaining() == remaining
@@ -112,13 +108,13 @@ test "a lead-in is left out only if it's at most two seconds long" {
 
 test "a lead-in is left out even if it's nearly all of the track" {
   var player =
-    player_at(100, fade_and_match, [track_a(), level_track(-10_000, [1990], length: 2000)])
+    player_at(100, fade_and_match, [long_song(), level_track(-10_000, [1990], length: 2000)])
   player.skip()
   expect player.stretches()[1] == stretch(1, 500, 510, 1990)
 }
 
 test "a track that entered at its first beat is next skipped on one of its own" {
-  var player = player_at(100, fade_and_match, [track_a(), track_b(), track_c()])
+  var player = player_at(100, fade_and_match, [long_song(), inverted_song(), loud_song()])
   player.skip()
   play_until(edit player, 510)
   expect player.skip().time == 900
@@ -126,14 +122,14 @@ test "a track that entered at its first beat is next skipped on one of its own" 
 }
 
 test "a track that a second press drops is never heard" {
-  var player = player_at(100, fade_and_match, [track_a(), track_b(), track_c()])
+  var player = player_at(100, fade_and_match, [long_song(), inverted_song(), loud_song()])
   expect timing(player.skip()) == (500, 600) and timing(player.skip()) == (500, 600)
   expect samples(player, [500, 549, 599]) == [10_100, 15_000, 20_000]
   expect player.stretches() == [stretch(0, 100, 599, 100), stretch(2, 500, 1100, 60)]
 }
 
 test "a track that's skipped as it rises fades from the share that it had" {
-  var player = player_at(100, fade_and_match, [track_a(), level_track(10_000, []), track_c()])
+  var player = player_at(100, fade_and_match, [long_song(), level_track(10_000, []), loud_song()])
   player.skip()
   play_until(edit player, 510)
   expect timing(player.skip()) == (530, 980)
@@ -143,27 +139,28 @@ test "a track that's skipped as it rises fades from the share that it had" {
 }
 
 test "the last track fades to silence, and one that's queued later doesn't wait for it" {
-  var player = player_at(100, fade_and_match, [track_a()])
+  var player = player_at(100, fade_and_match, [long_song()])
   expect timing(player.skip()) == (500, 600)
   expect samples(player, [549, 598, 599]) == [5000, 100, 0]
   expect player.remaining() == 499
   expect player.skip() fails rewind.NothingToSkip {}
 
-  expect timing(player.enqueue(track_b())) == (500, 600)
+  expect timing(player.enqueue(inverted_song())) == (500, 600)
   expect samples(player, [499, 500, 549, 599]) == [10_000, 9800, 0, -10_000]
   expect player.stretches() == [stretch(0, 100, 599, 100), stretch(1, 500, 1100, 140)]
 }
 
-fn short_a() -> Track { level_track(10_000, [0, 500], length: 540) }
+// It runs out 40 frames after its last beat, which is less than a fade.
+fn abrupt_song() -> Track { level_track(10_000, [0, 500], length: 540) }
 
 test "a fade stops when the track's frames run out, and the rise goes on" {
-  var player = player_at(100, fade_and_match, [short_a(), track_b()])
+  var player = player_at(100, fade_and_match, [abrupt_song(), inverted_song()])
   expect player.skip().time == 500
   expect samples(player, [539, 540, 599]) == [2000, -4100, -10_000]
 }
 
 test "a skip that lands on a track's end makes no mix" {
-  var player = player_at(490, fade_and_match, [short_a(), track_b()])
+  var player = player_at(490, fade_and_match, [abrupt_song(), inverted_song()])
   expect timing(player.skip()) == (540, 0)
   expect player.stretches() == [stretch(0, 490, 540, 490), stretch(1, 540, 1490, 0)]
   expect samples(player, [539, 540]) == [10_000, -10_000]
@@ -171,22 +168,22 @@ test "a skip that lands on a track's end makes no mix" {
 
 test "the rise carries on from one track to the next" {
   var player =
-    player_at(100, fade_and_match, [track_a(), level_track(-10_000, [], length: 30), track_c()])
+    player_at(100, fade_and_match, [long_song(), level_track(-10_000, [], length: 30), loud_song()])
   player.skip()
   expect samples(player, [529, 530, 599]) == [4000, 13_100, 20_000]
 }
 
 test "a track that's queued during a fade joins the rise where it has got to" {
-  var player = player_at(100, fade_and_match, [track_a()])
+  var player = player_at(100, fade_and_match, [long_song()])
   player.skip()
   play_until(edit player, 510)
-  expect timing(player.enqueue(track_b())) == (530, 980)
+  expect timing(player.enqueue(inverted_song())) == (530, 980)
   expect player.stretches() == [stretch(0, 510, 599, 510), stretch(1, 530, 1510, 0)]
   expect samples(player, [529, 530, 599]) == [7000, 3800, -10_000]
 }
 
 test "the volume glides under a track that's only fading out" {
-  var player = player_at(100, fade_and_match, [track_a()])
+  var player = player_at(100, fade_and_match, [long_song()])
   player.skip()
   play_until(edit player, 510)
   expect timing(player.set_volume(0)) == (530, 69)
@@ -195,7 +192,7 @@ test "the volume glides under a track that's only fading out" {
 
 test "a mix runs on through a dropout" {
   settings = Settings { ..fade_and_match, fade: 2000 }
-  var player = player_at(100, settings, [track_a(), track_b()])
+  var player = player_at(100, settings, [long_song(), inverted_song()])
   var out = List.filled(1399, rewind.silence)
   player.skip()
   expect player.play(edit out) == 399

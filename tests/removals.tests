@@ -1,14 +1,9 @@
 // Taking a track out of the queue. A frame is a millisecond.
-import rewind { NotRemovable, NothingToSkip, Player, Report, Settings, Track }
+import rewind { NotRemovable, NothingToSkip, Player, Report, Settings }
 import ../helpers {
-  beats_from, fade_and_match, fade_only, level_track, no_mixing, play_until, player_at, refusal,
-  samples, stretch, timing, unfilled_player,
+  announcement, fade_and_match, fade_only, jingle, long_song, loud_song, no_mixing, play_until,
+  player_at, refusal, samples, short_song, stretch, timing, unfilled_player,
 }
-
-fn track_a() -> Track { level_track(10_000, [0, 250, 500], length: 600) }
-fn track_b() -> Track { level_track(-10_000, [40], length: 300) }
-fn track_c() -> Track { level_track(20_000, beats_from(60, 500)) }
-fn track_d() -> Track { level_track(5000, []) }
 
 fn check_refused(edit player: Player, track_number: Int) {
   before = (player.stretches(), player.remaining(), player.buffered())
@@ -17,19 +12,20 @@ fn check_refused(edit player: Player, track_number: Int) {
 }
 
 test "the next track starts where a removed one would have, with no mix, and keeps its number" {
-  var player = player_at(100, each(no_mixing, fade_and_match), [track_a(), track_b(), track_c()])
+  var player =
+    player_at(100, each(no_mixing, fade_and_match), [short_song(), jingle(), loud_song()])
   expect player.remove(1) == Report { time: 600, delay_frames: 500, delay: 500ms, redone: 500 }
   expect samples(player, [599, 600]) == [10_000, 20_000]
   expect player.stretches() == [stretch(0, 100, 600, 100), stretch(2, 600, 1100, 0)]
   expect player.remaining() == 5500
 
-  expect player.enqueue(track_d()).time == 5600
+  expect player.enqueue(announcement()).time == 5600
   play_until(edit player, 5600)
   expect player.stretches() == [stretch(3, 5600, 6600, 0)]
 }
 
 test "removing a track that's beyond the buffer redoes nothing" {
-  var player = player_at(100, no_mixing, [track_a(), track_c(), track_b()])
+  var player = player_at(100, no_mixing, [short_song(), loud_song(), jingle()])
   stretches = player.stretches()
   expect player.remaining() == 5800
   expect timing(player.remove(2)) == (5600, 0)
@@ -37,42 +33,42 @@ test "removing a track that's beyond the buffer redoes nothing" {
 }
 
 test "removing the last track leaves silence, and its number isn't used again" {
-  var player = player_at(100, no_mixing, [track_a(), track_b()])
+  var player = player_at(100, no_mixing, [short_song(), jingle()])
   expect timing(player.remove(1)) == (600, 300)
   expect samples(player, [599, 600, 899, 1099]) == [10_000, 0, 0, 0]
   expect player.remaining() == 500
 
-  expect timing(player.enqueue(track_c())) == (600, 500)
+  expect timing(player.enqueue(loud_song())) == (600, 500)
   expect player.stretches()[1..] == [stretch(2, 600, 1100, 0)]
 }
 
 test "a track that's playing, or a number that no track has, is refused" {
-  var player = player_at(100, no_mixing, [track_a(), track_b(), track_c()])
+  var player = player_at(100, no_mixing, [short_song(), jingle(), loud_song()])
   check_refused(edit player, each(0, 3, -1, Int.min_value(), Int.max_value()))
 }
 
 test "a track can't be removed twice" {
-  var player = player_at(100, no_mixing, [track_a(), track_b(), track_c()])
+  var player = player_at(100, no_mixing, [short_song(), jingle(), loud_song()])
   player.remove(1)
   check_refused(edit player, 1)
   expect player.remove(1) fails NotRemovable { track_number: 1 }
 }
 
 test "a track that has been skipped can't be removed" {
-  var player = player_at(100, no_mixing, [track_a(), track_b(), track_c()])
+  var player = player_at(100, no_mixing, [short_song(), jingle(), loud_song()])
   player.skip()
   player.skip()
   check_refused(edit player, 1)
 }
 
 test "a track that's over can't be removed" {
-  var player = player_at(100, no_mixing, [track_a(), track_b(), track_c()])
+  var player = player_at(100, no_mixing, [short_song(), jingle(), loud_song()])
   play_until(edit player, 1000)
   check_refused(edit player, 1)
 }
 
 test "a track can be removed until its first frame is inside the margin" {
-  var player = player_at(100, no_mixing, [track_a(), track_b(), track_c()]), later = copy player
+  var player = player_at(100, no_mixing, [short_song(), jingle(), loud_song()]), later = copy player
   play_until(edit player, 580)
   expect player.remove(1) == Report { time: 600, delay_frames: 20, delay: 20ms, redone: 980 }
 
@@ -81,7 +77,7 @@ test "a track can be removed until its first frame is inside the margin" {
 }
 
 test "a refusal is true both of a track that's about to play and of one that was never queued" {
-  var player = unfilled_player(fade_only, [track_a(), level_track(10_000, beats_from(0, 500))])
+  var player = unfilled_player(fade_only, [short_song(), long_song()])
   var later = copy player
   play_until(edit player, 580)
   expect timing(player.remove(1)) == (600, 980)
@@ -93,7 +89,7 @@ test "a refusal is true both of a track that's about to play and of one that was
 
 test "a track that began in a dropout can't be removed, but one that's due as it ends can" {
   settings = Settings { ..no_mixing, match_beats: true }
-  var player = unfilled_player(settings, [track_a(), track_b(), track_c()]), later = copy player
+  var player = unfilled_player(settings, [short_song(), jingle(), loud_song()]), later = copy player
   var out = List.filled(601, rewind.silence)
   expect player.play(edit out[..600]) == 600
   expect timing(player.remove(1)) == (600, 0)
@@ -104,7 +100,7 @@ test "a track that began in a dropout can't be removed, but one that's due as it
 }
 
 test "a skip spends no press on a removed track" {
-  var player = player_at(100, no_mixing, [track_a(), track_b(), track_c(), track_d()])
+  var player = player_at(100, no_mixing, [short_song(), jingle(), loud_song(), announcement()])
   expect timing(player.remove(2)) == (900, 200)
   expect player.skip().time == 250
   expect player.stretches()
@@ -119,7 +115,7 @@ test "a skip spends no press on a removed track" {
 }
 
 test "the next track takes a removed one's place on a mix's first frame" {
-  var player = player_at(100, fade_and_match, [track_a(), track_b(), track_c()])
+  var player = player_at(100, fade_and_match, [short_song(), jingle(), loud_song()])
   expect player.skip().time == 250
   expect timing(player.remove(1)) == (250, 850)
   expect player.stretches() == [stretch(0, 100, 349, 100), stretch(2, 250, 1100, 60)]
@@ -128,7 +124,7 @@ test "the next track takes a removed one's place on a mix's first frame" {
 }
 
 test "a fade and a glide go on when the track that was to rise under them is removed" {
-  var player = player_at(100, Settings { ..fade_and_match, fade: 1000 }, [track_a(), track_b()])
+  var player = player_at(100, Settings { ..fade_and_match, fade: 1000 }, [short_song(), jingle()])
   player.skip()
   player.set_volume(0)
   expect timing(player.remove(1)) == (250, 260)
@@ -137,7 +133,7 @@ test "a fade and a glide go on when the track that was to rise under them is rem
 }
 
 test "the first track can be removed before the first fill" {
-  var player = unfilled_player(no_mixing, [track_a(), track_b()])
+  var player = unfilled_player(no_mixing, [short_song(), jingle()])
   expect timing(player.remove(0)) == (0, 0)
   player.fill()
   expect player.stretches() == [stretch(1, 0, 300, 0)]

@@ -1,11 +1,6 @@
 // The volume of a track that's queued into silence. A frame is a millisecond, except at full size.
 import rewind { Frame, Player, Settings, Track }
-import ../helpers {
-  beats_from, fade_only, hear, level_track, play_until, player_at, samples, timing,
-}
-
-fn track_a() -> Track { level_track(10_000, [0, 250, 500], length: 600) }
-fn track_b() -> Track { level_track(10_000, beats_from(0, 500)) }
+import ../helpers { fade_only, hear, long_song, play_until, player_at, samples, short_song, timing }
 
 const full_size = Settings { sample_rate: 48_000, depth: 480_000, margin: 960, fade: 96_000 }
 
@@ -34,38 +29,38 @@ test "a song is silent if the player was muted just before the last one ended" {
 }
 
 test "muting again in silence redoes nothing, and the next track is silent" {
-  var player = player_at(570, fade_only, [track_a()])
+  var player = player_at(570, fade_only, [short_song()])
   expect timing(player.set_volume(0)) == (590, 10)
   expect samples(player, [590, 599]) == [9900, 9000]
 
   play_until(edit player, 610)
   expect timing(player.set_volume(0)) == (630, 0)
-  expect timing(player.enqueue(track_b())) == (630, 980)
+  expect timing(player.enqueue(long_song())) == (630, 980)
   check_steady(player, 630, 0)
 }
 
 test "no glide carries on into a track that's queued into silence" {
-  var player = player_at(570, fade_only, [track_a()])
+  var player = player_at(570, fade_only, [short_song()])
   player.set_volume(40)
   play_until(edit player, 610)
-  expect timing(player.enqueue(track_b())) == (630, 980)
+  expect timing(player.enqueue(long_song())) == (630, 980)
   check_steady(player, 630, 4000)
 }
 
 test "it's silence if the music ends on the first frame that can be changed" {
-  var player = player_at(570, fade_only, [track_a()])
+  var player = player_at(570, fade_only, [short_song()])
   player.set_volume(0)
   play_until(edit player, 580)
-  expect timing(player.enqueue(track_b())) == (600, 980)
+  expect timing(player.enqueue(long_song())) == (600, 980)
   expect samples(player, [590, 599]) == [9900, 9000]
   check_steady(player, 600, 0)
 }
 
 test "a glide carries on into a track that's queued a frame before the silence" {
-  var player = player_at(570, fade_only, [track_a()])
+  var player = player_at(570, fade_only, [short_song()])
   player.set_volume(0)
   play_until(edit player, 579)
-  expect timing(player.enqueue(track_b())) == (600, 979)
+  expect timing(player.enqueue(long_song())) == (600, 979)
   expect samples(player, [599, 600]) == [9000, 8900]
 }
 
@@ -80,7 +75,7 @@ test "in silence, a song is muted whether that's before or after it's queued" {
 
 test "a volume that's set just after a track is queued into silence is there at once" {
   var player = player_at(100, fade_only, [])
-  expect timing(player.enqueue(track_b())) == (120, 980)
+  expect timing(player.enqueue(long_song())) == (120, 980)
   expect timing(player.set_volume(40)) == (120, 980)
   check_steady(player, 120, 4000)
 }
@@ -88,7 +83,7 @@ test "a volume that's set just after a track is queued into silence is there at 
 test "the last of several volumes is the one that the track starts at" {
   var player = player_at(100, fade_only, [])
   player.set_volume(0)
-  player.enqueue(track_b())
+  player.enqueue(long_song())
   player.set_volume(70)
   check_steady(player, 120, 7000)
 
@@ -99,8 +94,8 @@ test "the last of several volumes is the one that the track starts at" {
 
 test "it's at once too for a track that a skip or a removal brings to that frame" {
   var player = player_at(100, fade_only, [])
-  player.enqueue(track_a())
-  player.enqueue(track_b())
+  player.enqueue(short_song())
+  player.enqueue(long_song())
   if each(true, false) { player.skip() } else { player.remove(0) }
   expect timing(player.set_volume(40)) == (120, 980)
   check_steady(player, 120, 4000)
@@ -108,23 +103,23 @@ test "it's at once too for a track that a skip or a removal brings to that frame
 
 test "the volume glides once the track's first frame is inside the margin" {
   var player = player_at(100, fade_only, [])
-  player.enqueue(track_b())
+  player.enqueue(long_song())
   play_until(edit player, 101)
   expect timing(player.set_volume(40)) == (121, 980)
   expect samples(player, [120, 121, 180]) == [10_000, 9900, 4000]
 }
 
 test "the volume glides from the first frame of a track that wasn't queued into silence" {
-  var player = player_at(580, fade_only, [track_a(), track_b()])
+  var player = player_at(580, fade_only, [short_song(), long_song()])
   expect timing(player.set_volume(0)) == (600, 980)
   expect samples(player, [599, 600, 649]) == [10_000, 9900, 5000]
 }
 
 test "it isn't silence while a track is fading out" {
-  var player = player_at(100, fade_only, [track_b()])
+  var player = player_at(100, fade_only, [long_song()])
   expect player.skip().time == 500
   play_until(edit player, 510)
-  expect player.enqueue(track_a()).time == 530
+  expect player.enqueue(short_song()).time == 530
   expect timing(player.set_volume(0)) == (530, 600)
   expect samples(player, [530, 579]) == [9900, 5000]
 }
@@ -132,7 +127,7 @@ test "it isn't silence while a track is fading out" {
 test "a track that's queued in a dropout starts at a volume that's set before the next fill" {
   var player = Player(fade_only), out = List.filled(100, rewind.silence)
   expect player.play(edit out) == 100
-  expect timing(player.enqueue(track_b())) == (100, 0)
+  expect timing(player.enqueue(long_song())) == (100, 0)
   expect timing(player.set_volume(40)) == (100, 0)
   check_steady(player, 100, 4000)
 }
@@ -140,14 +135,14 @@ test "a track that's queued in a dropout starts at a volume that's set before th
 test "the speaker may move, so long as the track's first frame can still be changed" {
   var player = player_at(0, fade_only, [])
   _ = hear(edit player, 990)
-  expect timing(player.enqueue(track_b())) == (1000, 0)
+  expect timing(player.enqueue(long_song())) == (1000, 0)
   _ = hear(edit player, 5)
   expect timing(player.set_volume(40)) == (1000, 0)
   check_steady(player, 1000, 4000)
 }
 
 test "with no margin, the volume is there at once until something is played, even after a fill" {
-  var player = player_at(0, Settings { ..fade_only, margin: 0 }, [track_b()])
+  var player = player_at(0, Settings { ..fade_only, margin: 0 }, [long_song()])
   expect timing(player.set_volume(0)) == (0, 1000)
   check_steady(player, 0, 0)
 

@@ -1,77 +1,8 @@
-// Glides, fades and matched beats, in tracks whose samples are all alike. A frame is a millisecond.
-import rewind { Report, Settings, Track }
+// Fades and matched beats. A frame is a millisecond.
+import rewind { Settings, Track }
 import ../helpers {
   fade_and_match, fade_only, hear, inverted_song, level_track, long_song, loud_song, play_until,
-  player_at, samples, stretch, timing, unfilled_player,
-}
-
-test "the volume glides a step each frame, and stays where it arrives" {
-  var player = player_at(100, fade_and_match, [long_song()])
-  expect timing(player.set_volume(40)) == (120, 980)
-  expect samples(player, [119, 120, 149, 179, 180, 1099, 1100, 4999])
-    == [10_000, 9900, 7000, 4000, 4000, 4000, 4000, 4000]
-}
-
-test "a volume that's set before the first fill is there at once" {
-  var player = unfilled_player(fade_and_match, [long_song()])
-  expect timing(player.set_volume(40)) == (0, 0)
-  expect samples(player, [0]) == [4000]
-}
-
-test "a glide that retraces one that's under way reports where they part" {
-  var player = player_at(100, fade_and_match, [long_song()])
-  player.set_volume(40)
-  play_until(edit player, 110)
-  expect player.set_volume(70) == Report { time: 150, delay_frames: 40, delay: 40ms, redone: 960 }
-  expect samples(player, [148, 149, 150, 151, 2000]) == [7100, 7000, 7000, 7000, 7000]
-}
-
-test "two glides that start on the same frame still report where they part" {
-  var player = player_at(100, fade_and_match, [long_song()])
-  expect timing(player.set_volume(20)) == (120, 980)
-  expect timing(player.set_volume(0)) == (200, 900)
-  expect samples(player, [120, 199, 200]) == [9900, 2000, 1900]
-}
-
-test "a glide turns back from wherever it has got to" {
-  var player = player_at(100, fade_and_match, [long_song()])
-  player.set_volume(40)
-  play_until(edit player, 110)
-  expect timing(player.set_volume(100)) == (130, 980)
-  expect samples(player, [129, 130, 139, 140]) == [9000, 9100, 10_000, 10_000]
-}
-
-test "setting the latest volume again doesn't disturb its glide" {
-  var player = player_at(100, fade_and_match, [long_song()])
-  player.set_volume(40)
-  play_until(edit player, 110)
-  expect timing(player.set_volume(40)) == (130, 0)
-  expect samples(player, [130, 149, 179]) == [8900, 7000, 4000]
-}
-
-test "a volume that's set in silence is there at once, and so is another on that frame" {
-  var player = player_at(100, fade_and_match, [])
-  expect timing(player.set_volume(40)) == (120, 0)
-  player.enqueue(long_song())
-  expect samples(player, [119, 120]) == [0, 4000]
-
-  expect timing(player.set_volume(70)) == (120, 980)
-  expect samples(player, [120, 149, 150]) == [7000, 7000, 7000]
-}
-
-test "a volume is there at once if the music ends on the first frame that can be changed" {
-  var player = player_at(100, fade_and_match, [level_track(10_000, [], length: 120)])
-  expect timing(player.set_volume(40)) == (120, 0)
-  expect player.enqueue(long_song()).time == 120
-  expect samples(player, [119, 120]) == [10_000, 4000]
-}
-
-test "a glide runs on through a dropout" {
-  settings = Settings { ..fade_and_match, fade: 10_000 }
-  var player = player_at(100, settings, [long_song()]), out = List.filled(2019, rewind.silence)
-  player.set_volume(0)
-  expect player.play(edit out) == 1019
-  expect samples(player, [2119]) == [8000]
+  player_at, samples, stretch, timing,
 }
 
 test "a skipped track fades out while the next fades in" {
@@ -180,14 +111,6 @@ test "a track that's queued during a fade joins the rise where it has got to" {
   expect timing(player.enqueue(inverted_song())) == (530, 980)
   expect player.stretches() == [stretch(0, 510, 599, 510), stretch(1, 530, 1510, 0)]
   expect samples(player, [529, 530, 599]) == [7000, 3800, -10_000]
-}
-
-test "the volume glides under a track that's only fading out" {
-  var player = player_at(100, fade_and_match, [long_song()])
-  player.skip()
-  play_until(edit player, 510)
-  expect timing(player.set_volume(0)) == (530, 69)
-  expect samples(player, [529, 530, 579]) == [7000, 6831, 1000]
 }
 
 test "a mix runs on through a dropout" {

@@ -8,6 +8,8 @@ import ../helpers {
 fn check_refused(edit player: Player, track_number: Int) {
   before = (player.stretches(), player.remaining(), player.buffered())
   expect player.remove(track_number) fails NotRemovable { .. }
+  expect refusal(edit player, track_number)
+    == "track {track_number} isn't in the queue, or it's too late to remove it"
   expect (player.stretches(), player.remaining(), player.buffered()) == before
 }
 
@@ -68,23 +70,17 @@ test "a track that's over can't be removed" {
 }
 
 test "a track can be removed until its first frame is inside the margin" {
-  var player = player_at(100, no_mixing, [short_song(), jingle(), loud_song()]), later = copy player
-  play_until(edit player, 580)
+  var player = each(
+    player_at(580, no_mixing, [short_song(), jingle(), loud_song()]),
+    player_at(580, fade_only, [short_song(), long_song()]),
+  )
+
+  var later = copy player
   expect player.remove(1) == Report { time: 600, delay_frames: 20, delay: 20ms, redone: 980 }
 
   play_until(edit later, each(581, 600))
   check_refused(edit later, 1)
-}
-
-test "a refusal is true both of a track that's about to play and of one that was never queued" {
-  var player = unfilled_player(fade_only, [short_song(), long_song()])
-  var later = copy player
-  play_until(edit player, 580)
-  expect timing(player.remove(1)) == (600, 980)
-
-  play_until(edit later, 581)
-  expect refusal(edit later, 1) == "track 1 isn't in the queue, or it's too late to remove it"
-  expect refusal(edit later, 7) == "track 7 isn't in the queue, or it's too late to remove it"
+  check_refused(edit later, 7)  // The same words fit a track that was never queued.
 }
 
 test "a track that began in a dropout can't be removed, but one that's due as it ends can" {

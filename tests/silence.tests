@@ -1,6 +1,10 @@
-// The volume of a track that's queued into silence. A frame is a millisecond, except at full size.
+// The volume where music starts: at time 0, and after a silence. A frame is a millisecond, except
+// at full size.
 import rewind { Frame, Player, Settings, Track }
-import ../helpers { fade_only, hear, long_song, play_until, player_at, samples, short_song, timing }
+import ../helpers {
+  fade_and_match, fade_only, hear, level_track, long_song, play_until, player_at, samples,
+  short_song, timing, unfilled_player,
+}
 
 const full_size = Settings { sample_rate: 48_000, depth: 480_000, margin: 960, fade: 96_000 }
 
@@ -56,6 +60,13 @@ test "it's silence if the music ends on the first frame that can be changed" {
   check_steady(player, 600, 0)
 }
 
+test "a volume is there at once if the music ends on the first frame that can be changed" {
+  var player = player_at(100, fade_and_match, [level_track(10_000, [], length: 120)])
+  expect timing(player.set_volume(40)) == (120, 0)
+  expect player.enqueue(long_song()).time == 120
+  expect samples(player, [119, 120]) == [10_000, 4000]
+}
+
 test "a glide carries on into a track that's queued a frame before the silence" {
   var player = player_at(570, fade_only, [short_song()])
   player.set_volume(0)
@@ -71,6 +82,16 @@ test "in silence, a song is muted whether that's before or after it's queued" {
   player.enqueue(full_size_song())
   if not is_muted_first { player.set_volume(0) }
   check_steady(player, 48_000, 0)
+}
+
+test "a volume that's set in silence is there at once, and so is another on that frame" {
+  var player = player_at(100, fade_and_match, [])
+  expect timing(player.set_volume(40)) == (120, 0)
+  player.enqueue(long_song())
+  expect samples(player, [119, 120]) == [0, 4000]
+
+  expect timing(player.set_volume(70)) == (120, 980)
+  expect samples(player, [120, 149, 150]) == [7000, 7000, 7000]
 }
 
 test "a volume that's set just after a track is queued into silence is there at once" {
@@ -139,6 +160,12 @@ test "the speaker may move, so long as the track's first frame can still be chan
   _ = hear(edit player, 5)
   expect timing(player.set_volume(40)) == (1000, 0)
   check_steady(player, 1000, 4000)
+}
+
+test "a volume that's set before the first fill is there at once" {
+  var player = unfilled_player(fade_and_match, [long_song()])
+  expect timing(player.set_volume(40)) == (0, 0)
+  expect samples(player, [0]) == [4000]
 }
 
 test "with no margin, the volume is there at once until something is played, even after a fill" {

@@ -48,6 +48,13 @@ data Instant {
   is_gliding: Bool,
 }
 
+fn Instant.is_silent(self) -> Bool { @voices.is_empty() }
+
+// When a track's turn begins, if it has one.
+fn start_of(number: Int, instants: [Instant]) -> Int? {
+  instants.find_where(instant => instant.origin?.number == number)
+}
+
 // Everything that's known in advance.
 data Script {
   rate: Int,
@@ -124,7 +131,7 @@ fn Script.check_sound(self, frame: Frame, instant: Instant) {
 
 // Whether a command has affected a frame.
 fn Instant.differs_from(self, other: Instant) -> Bool {
-  @voices != other.voices or (not @voices.is_empty() and @volume != other.volume)
+  @voices != other.voices or (not @is_silent() and @volume != other.volume)
 }
 
 // However commands overlap, nothing moves by more than one step while a track sounds.
@@ -158,89 +165,105 @@ data Class {
 // It goes far enough for a glide to finish.
 fn Class.instants(self) -> List<Instant> { @script.instants(@written + @script.fade) }
 
+fn Class.now(self) -> Int { @heard.size }
+
+fn Class.first_changeable(self) -> Int { min(@now() + @settings.margin, @written) }
+
+// Makes a call on the player, adds it to the script, and checks the player's answer.
 fn Class.run(edit self, step: Step) {
-  now = @heard.size
-  rate = @settings.sample_rate
-  earliest = min(now + @settings.margin, @written)
-  before = @instants()
-  is_silent = before[earliest].voices.is_empty()
-
   match step {
-    :enqueue(song) => {
-      number = @script.queue.size
-      frames = List.filled_by(song.last_frame + 1, position => Origin { number, position }.frame())
-
-      report = @player.enqueue(Track.new(rate, frames, song.beats()))
-      @script.queue.push(Queued { song, from: earliest, is_into_silence: is_silent })
-      if is_silent {
-        volume = @script.latest_volume()
-        @script.volumes.push(VolumeChange { time: earliest, volume, is_at_once: true })
-      }
-
-      start =
-        @instants().find_where(instant => instant.origin?.number == number) else panic("it plays")
-      @check(report, start, before)
-    }
-    :set_volume(volume) => {
-      report = @player.set_volume(volume)
-      var time = earliest
-      if volume != @script.latest_volume() {
-        is_at_once = earliest == 0
-          or is_silent
-          or @script.queue.any(queued => queued.is_into_silence and queued.from == earliest)
-        @script.volumes.push(VolumeChange { time, volume, is_at_once })
-        after = @instants()
-        while not is_at_once and after[time].volume == before[time].volume { time += 1 }
-      }
-
-      @check(report, time, before)
-    }
-    :skip => {
-      var number = before[earliest].origin?.number else @script.queue.size, beat = earliest
-      while @script.queue.get(number) is some(queued) and queued.is_gone() { number += 1 }
-      while not @script.is_beat(before[beat].origin) { beat += 1 }
-      if number == @script.queue.size {
-        expect @player.skip() fails rewind.NothingToSkip {}
-      } else {
-        report = @player.skip()
-        @script.queue[number].cut_at = beat
-        @check(report, beat, before)
-        expect report.delay_frames <= @settings.margin + 2 * rate
-      }
-    }
-    :remove(back) => {
-      number = @script.queue.size - back
-      start = before.find_where(instant => instant.origin?.number == number)
-      if start is some(time) and time >= earliest and not @script.queue[number].is_gone() {
-        report = @player.remove(number)
-        @script.queue[number].is_removed = true
-        @check(report, time, before)
-      } else {
-        expect refusal(edit @player, number)
-          == "track {number} isn't in the queue, or it's too late to remove it"
-      }
-    }
-    :fill => {
-      expect @player.fill() == now + @settings.depth - @written
-      @written = now + @settings.depth
-    }
-    :play(count) => {
-      var out = stale_frames(count)
-      expect @player.play(edit out) == max(now + count - @written, 0)
-      for i, frame in out {
-        if now + i >= @written { expect frame == Frame { left: 0, right: 0 } }
-        @heard.push(if now + i < @written { frame } else { none })
-      }
-
-      @written = max(@written, now + count)
-    }
+    :enqueue(song) => @enqueue(song)
+    :set_volume(volume) => @set_volume(volume)
+    :skip => @skip()
+    :remove(back) => @remove(@script.queue.size - back)
+    :fill => @fill()
+    :play(count) => @play(count)
   }
+}
+
+fn Class.enqueue(edit self, song: Song) {
+  before = @instants()
+  is_into_silence = before[@first_changeable()].is_silent()
+  number = @script.queue.size
+  frames = List.filled_by(song.last_frame + 1, position => Origin { number, position }.frame())
+
+  report = @player.enqueue(Track.new(@settings.sample_rate, frames, song.beats()))
+  @script.queue.push(Queued { song, from: @first_changeable(), is_into_silence })
+  if is_into_silence {
+    volume = @script.latest_volume()
+    @script.volumes.push(VolumeChange { time: @first_changeable(), volume, is_at_once: true })
+  }
+
+  @check(report, start_of(number, @instants()) else panic("it plays"), before)
+}
+
+fn Class.set_volume(edit self, volume: Volume) {
+  before = @instants()
+  report = @player.set_volume(volume)
+  var time = @first_changeable()
+  if volume != @script.latest_volume() {
+    is_at_once = time == 0
+      or before[time].is_silent()
+      or @script.queue.any(queued => queued.is_into_silence and queued.from == time)
+    @script.volumes.push(VolumeChange { time, volume, is_at_once })
+    after = @instants()
+    while not is_at_once and after[time].volume == before[time].volume { time += 1 }
+  }
+
+  @check(report, time, before)
+}
+
+fn Class.skip(edit self) {
+  before = @instants()
+  var number = before[@first_changeable()].origin?.number else @script.queue.size
+  while @script.queue.get(number) is some(queued) and queued.is_gone() { number += 1 }
+  if number == @script.queue.size {
+    expect @player.skip() fails rewind.NothingToSkip {}
+    return
+  }
+
+  var beat = @first_changeable()
+  while not @script.is_beat(before[beat].origin) { beat += 1 }
+  report = @player.skip()
+  @script.queue[number].cut_at = beat
+  @check(report, beat, before)
+  expect report.delay_frames <= @settings.margin + 2 * @settings.sample_rate
+}
+
+fn Class.remove(edit self, number: Int) {
+  before = @instants()
+  start = start_of(number, before)
+  if start is some(time) and time >= @first_changeable() and not @script.queue[number].is_gone() {
+    report = @player.remove(number)
+    @script.queue[number].is_removed = true
+    @check(report, time, before)
+  } else {
+    expect refusal(edit @player, number)
+      == "track {number} isn't in the queue, or it's too late to remove it"
+  }
+}
+
+fn Class.fill(edit self) {
+  expect @player.fill() == @now() + @settings.depth - @written
+  @written = @now() + @settings.depth
+}
+
+fn Class.play(edit self, count: Count) {
+  now = @now()
+  var out = stale_frames(count)
+  expect @player.play(edit out) == max(now + count - @written, 0)
+  for i, frame in out {
+    if now + i >= @written { expect frame == Frame { left: 0, right: 0 } }
+    @heard.push(if now + i < @written { frame } else { none })
+  }
+
+  @written = max(@written, now + count)
 }
 
 // A report has the command's true time, and counts just the buffered frames that it changed.
 fn Class.check(self, report: Report, time: Int, before: [Instant]) {
   after = @instants()
-  delay_frames = time - @heard.size
+  delay_frames = time - @now()
   delay = 1s * delay_frames / @settings.sample_rate
   redone =
     List.filled_by(@written, t => after[t].differs_from(before[t])).count(is_changed => is_changed)
@@ -248,7 +271,7 @@ fn Class.check(self, report: Report, time: Int, before: [Instant]) {
 }
 
 fn Class.check_buffer(self) {
-  expect @player.now() == @heard.size and @player.buffered() == @written - @heard.size
+  expect @player.now() == @now() and @player.buffered() == @written - @now()
 
   instants = @instants()
   var listed = List<(Int, Int, Int)>(), expected = List<(Int, Int, Int)>()
@@ -258,7 +281,7 @@ fn Class.check_buffer(self) {
     }
   }
 
-  for t in @heard.size..@written {
+  for t in @now()..@written {
     for voice in instants[t].voices {
       expected.push((t, voice.origin.number, voice.origin.position))
     }
@@ -266,8 +289,8 @@ fn Class.check_buffer(self) {
 
   expect listed == expected.sorted_by(entry => entry.1)
 
-  music_end = (instants.find_last_where(instant => not instant.voices.is_empty()) else -1) + 1
-  expect @player.remaining() == max(music_end - @heard.size, 0)
+  sound_end = (instants.find_last_where(instant => not instant.is_silent()) else -1) + 1
+  expect @player.remaining() == max(sound_end - @now(), 0)
 }
 
 fn check_class(settings: Settings, steps: [Step]) {
@@ -284,7 +307,7 @@ fn check_class(settings: Settings, steps: [Step]) {
   }
 
   // Play on until every command has been heard.
-  while class.heard.size < class.script.instants(0).size {
+  while class.now() < class.script.instants(0).size {
     class.run(:fill)
     class.run(:play(min(settings.depth, 16)))
   }
@@ -327,32 +350,34 @@ fn busy_step(edit rng: random.Rng) -> Step {
   }
 }
 
+// This mix queues more, so that there's often a track to remove and another behind it.
+fn busy_step_with_removals(edit rng: random.Rng) -> Step {
+  match rng.below(8) {
+    0 => :enqueue(random_song(edit rng))
+    1..=2 => :remove(rng.below(6))
+    else => busy_step(edit rng)
+  }
+}
+
 fn random_song(edit rng: random.Rng) -> Song {
   beat_bits = u32(rng.below(1 << 17) & rng.below(1 << 17))
   Song { last_frame: rng.below(17), beat_bits }
 }
 
-test "a busy class sounds as if it was known in advance" (seed: u32) {
-  set_time_limit(120s)
+fn check_busy_classes(seed: u32, next_step: fn(edit random.Rng) -> Step) {
   var rng = random.new(seed), steps = List<Step>()
-  for _ in 0..60 { steps.push(busy_step(edit rng)) }
+  for _ in 0..60 { steps.push(next_step(edit rng)) }
 
   (depth, margin) = (1 + rng.below(24), rng.below(5))
   check_classes(depth, margin, rng.below(25), steps)
 }
 
-// It queues more, so that there's often a track to remove and another behind it.
+test "a busy class sounds as if it was known in advance" (seed: u32) {
+  set_time_limit(120s)
+  check_busy_classes(seed, busy_step)
+}
+
 test "a busy class sounds as if its removed tracks had never been queued" (seed: u32) {
   set_time_limit(120s)
-  var rng = random.new(seed), steps = List<Step>()
-  for _ in 0..60 {
-    steps.push(match rng.below(8) {
-      0 => :enqueue(random_song(edit rng))
-      1..=2 => :remove(rng.below(6))
-      else => busy_step(edit rng)
-    })
-  }
-
-  (depth, margin) = (1 + rng.below(24), rng.below(5))
-  check_classes(depth, margin, rng.below(25), steps)
+  check_busy_classes(seed, busy_step_with_removals)
 }

@@ -36,9 +36,11 @@ pub fn beats_from(first: Int, period: Int, end: Int = 5000) -> List<Int> {
 pub fn long_song() -> Track { level_track(10_000, beats_from(0, 500)) }
 pub fn short_song() -> Track { level_track(10_000, [0, 250, 500], length: 600) }
 pub fn loud_song() -> Track { level_track(20_000, beats_from(60, 500)) }
+pub fn loud_fast_song() -> Track { level_track(20_000, beats_from(140, 400)) }
 pub fn inverted_song() -> Track { level_track(-10_000, beats_from(140, 400)) }
 pub fn jingle() -> Track { level_track(-10_000, [40], length: 300) }
 pub fn announcement() -> Track { level_track(5000, []) }
+pub fn short_announcement() -> Track { level_track(5000, [], length: 300) }
 
 // A player that has its tracks, and hasn't been filled.
 pub fn unfilled_player(settings: Settings, tracks: [Track]) -> Player {

@@ -1,4 +1,7 @@
-import ./helpers { frames_of, hear, player_at, ramp, stale_frames, test_rate }
+import ./helpers {
+  fade_and_match, frames_of, hear, loud_fast_song, player_at, ramp, samples, short_announcement,
+  short_song, stale_frames, stretch, test_rate, timing,
+}
 
 // A ring that's small enough for a test to list its frames.
 const tiny = Settings { sample_rate: test_rate, depth: 10, margin: 2 }
@@ -26,6 +29,22 @@ test "a stall that outlasts the buffer is reported, and the music keeps its plac
   expect out == frames_of([10, 11, 12, 13, 14, 15, 16, 17, 18, 19, 0, 0, 0])
   player.fill()
   expect hear(edit player, 2) == frames_of([51, 52])
+}
+
+test "a track that falls wholly in a dropout is never heard" {
+  tracks = [short_song(), short_song(), short_announcement(), loud_fast_song()]
+  var player = player_at(0, fade_and_match, tracks), out = stale_frames(1550)
+  expect player.play(edit out) == 550
+  expect out == frames_of(List.filled(1000, 10_000) + List.filled(550, 0))
+  player.fill()
+  expect player.stretches() == [stretch(3, 1550, 2550, 50)]
+}
+
+test "playing no frames changes nothing" {
+  var player = player_at(100, fade_and_match, [short_song()])
+  expect hear(edit player, 0).is_empty()
+  expect (player.now(), player.buffered(), player.remaining()) == (100, 1000, 500)
+  expect player.fill() == 0
 }
 
 test "a track that's queued into silence starts just after the margin" {
@@ -82,6 +101,14 @@ test "a command has less delay than the margin when less than that is buffered" 
   expect player.set_volume(50) == Report { time: 10, delay_frames: 1, delay: 1ms, redone: 0 }
   player.fill()
   expect hear(edit player, 2) == frames_of([109, 55])
+}
+
+test "with a margin as large as the depth, each command waits for all the buffered sound" {
+  settings = Settings { ..fade_and_match, margin: 1000 }
+  var player = player_at(100, settings, [loud_fast_song(), short_song()])
+  expect timing(player.set_volume(40)) == (1100, 0)
+  expect timing(player.skip()) == (1340, 0)
+  expect samples(player, [1099, 1100]) == [20_000, 19_800]
 }
 
 test "a skip lands on a beat that's just outside the margin" {

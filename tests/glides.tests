@@ -1,6 +1,6 @@
 // How the volume moves while music plays. A frame is a millisecond.
 import rewind { Report, Settings }
-import ../helpers { fade_and_match, long_song, play_until, player_at, samples, timing }
+import ../helpers { fade_and_match, long_song, play_until, player_at, samples, short_song, timing }
 
 test "the volume glides a step each frame, and stays where it arrives" {
   var player = player_at(100, fade_and_match, [long_song()])
@@ -22,6 +22,14 @@ test "two glides that start on the same frame still report where they part" {
   expect timing(player.set_volume(20)) == (120, 980)
   expect timing(player.set_volume(0)) == (200, 900)
   expect samples(player, [120, 199, 200]) == [9900, 2000, 1900]
+}
+
+test "two glides report where they part even if the music ends before then" {
+  var player = player_at(550, fade_and_match, [short_song()])
+  expect timing(player.set_volume(20)) == (570, 30)
+  play_until(edit player, 555)
+  expect timing(player.set_volume(0)) == (650, 0)
+  expect samples(player, [599]) == [7000]
 }
 
 test "a glide turns back from wherever it has got to" {

@@ -1,8 +1,8 @@
 // Fades and matched beats. A frame is a millisecond.
 import rewind { Settings, Track }
 import ../helpers {
-  fade_and_match, fade_only, hear, inverted_song, level_track, long_song, loud_song, play_until,
-  player_at, samples, stretch, timing,
+  fade_and_match, fade_only, hear, inverted_song, level_track, long_song, loud_fast_song, loud_song,
+  play_until, player_at, samples, short_announcement, short_song, stretch, timing, unfilled_player,
 }
 
 test "a skipped track fades out while the next fades in" {
@@ -11,6 +11,23 @@ test "a skipped track fades out while the next fades in" {
   expect samples(player, [499, 500, 549, 599]) == [10_000, 9800, 0, -10_000]
   expect player.stretches() == [stretch(0, 100, 599, 100), stretch(1, 500, 1100, 140)]
   expect player.remaining() == 5260
+}
+
+test "a mix is made and redone even when the volume is 0" {
+  var player = unfilled_player(fade_and_match, [short_song(), loud_fast_song()])
+  player.set_volume(0)
+  play_until(edit player, 100)
+  expect timing(player.skip()) == (250, 850)
+  expect player.stretches() == [stretch(0, 100, 349, 100), stretch(1, 250, 1100, 140)]
+  expect hear(edit player, 1000).all(frame => frame == rewind.silence)
+}
+
+test "a skip ends the track that has begun in the margin, and not the one that's heard" {
+  tracks = [short_song(), loud_fast_song(), short_announcement()]
+  var player = player_at(581, fade_and_match, tracks)
+  expect timing(player.skip()) == (740, 841)
+  expect player.stretches()
+    == [stretch(0, 581, 600, 581), stretch(1, 600, 839, 0), stretch(2, 740, 1040, 0)]
 }
 
 test "without Match beats, the next track enters at its first frame" {
@@ -42,6 +59,15 @@ test "a lead-in is left out even if it's nearly all of the track" {
     player_at(100, fade_and_match, [long_song(), level_track(-10_000, [1990], length: 2000)])
   player.skip()
   expect player.stretches()[1] == stretch(1, 500, 510, 1990)
+}
+
+test "a track that's queued after a skip is matched only if it's in time for the first frame" {
+  (now, start, position) = each((230, 250, 140), (231, 251, 0))
+  var player = player_at(100, fade_and_match, [short_song()])
+  expect player.skip().time == 250
+  play_until(edit player, now)
+  expect timing(player.enqueue(loud_fast_song())) == (start, 980)
+  expect player.stretches()[1..] == [stretch(1, start, now + 1000, position)]
 }
 
 test "a track that entered at its first beat is next skipped on one of its own" {
@@ -111,6 +137,15 @@ test "a track that's queued during a fade joins the rise where it has got to" {
   expect timing(player.enqueue(inverted_song())) == (530, 980)
   expect player.stretches() == [stretch(0, 510, 599, 510), stretch(1, 530, 1510, 0)]
   expect samples(player, [529, 530, 599]) == [7000, 3800, -10_000]
+}
+
+test "a track joins the rise even after a gap" {
+  var player = player_at(400, Settings { ..fade_and_match, fade: 1000 }, [short_song()])
+  expect timing(player.skip()) == (500, 100)
+  play_until(edit player, 679)
+  expect player.remaining() == 0
+  expect timing(player.enqueue(loud_fast_song())) == (699, 980)
+  expect samples(player, [698, 699, 1499]) == [0, 4000, 20_000]
 }
 
 test "a mix runs on through a dropout" {

@@ -134,9 +134,10 @@ pub type Player {
 
   // If a track plays on across the margin's edge, no call makes its volume jump there.
   claim every pub method {
-    first = (old self).first_changeable()
-    if @plays_on_at(first) {
-      (old self).plays_on_at(first) and @level_at(first - 1) == (old self).level_at(first - 1)
+    first_changeable = (old self).first_changeable()
+    if @plays_on_at(first_changeable) {
+      (old self).plays_on_at(first_changeable)
+        and @level_at(first_changeable - 1) == (old self).level_at(first_changeable - 1)
     }
   }
 
@@ -307,13 +308,13 @@ pub fn Player.enqueue(edit self, take next: Track) -> ignorable Report fails Wro
     fail WrongSampleRate { track: next.sample_rate, player: @sample_rate }
   }
 
-  earliest = @ring.first_changeable()
-  if @timeline.is_silent_at(earliest) {
+  first_changeable = @ring.first_changeable()
+  if @timeline.is_silent_at(first_changeable) {
     @glide = Glide.at_rest(@glide.steps, @volume)
-    @fresh_start = earliest
+    @fresh_start = first_changeable
   }
 
-  start = @timeline.append(next, earliest)
+  start = @timeline.append(next, first_changeable)
   prove every t in @timeline.music_end()..@ring.written { @timeline.frame_at(t) == silence } by {
     silent_without_tracks(@timeline, t)
   }
@@ -326,38 +327,40 @@ pub fn Player.enqueue(edit self, take next: Track) -> ignorable Report fails Wro
 // once if that first frame is silent, or if a track was queued into silence there.
 pub fn Player.set_volume(edit self, volume: Volume) -> ignorable Report {
   spec before = old self
-  spec first = before.first_changeable()
 
   claim @obeys(result, before) and @redid_just_the_affected(result, before)
   claim @volume == volume and identical(@timeline, before.timeline)
   claim if volume == before.volume {
-    result.time == first and identical(self, before)
+    result.time == before.first_changeable() and identical(self, before)
   } else if before.is_at_fresh_start() or before.is_in_silence() {
-    result.time == first and @level_at(first - 1) == volume * @steps()
+    result.time == before.first_changeable()
+      and @level_at(before.first_changeable() - 1) == volume * @steps()
   } else {
-    result.time >= first
+    result.time >= before.first_changeable()
       and @level_at(result.time) != before.level_at(result.time)
-      and every time in first - 1..result.time { @level_at(time) == before.level_at(time) }
+      and every time in before.first_changeable() - 1..result.time {
+        @level_at(time) == before.level_at(time)
+      }
   }
 
   claim terminates
   claim never allocates
 
-  earliest = @ring.first_changeable()
-  if volume == @volume { return @report(earliest, 0) }
+  first_changeable = @ring.first_changeable()
+  if volume == @volume { return @report(first_changeable, 0) }
 
   // A step can't click if there's no sound for it to interrupt.
   end = @timeline.music_end()
-  is_at_once = earliest == @fresh_start or end <= earliest
+  is_at_once = first_changeable == @fresh_start or end <= first_changeable
   next = if is_at_once {
     Glide.at_rest(@glide.steps, volume)
   } else {
-    @glide.toward(volume, earliest)
+    @glide.toward(volume, first_changeable)
   }
 
-  time = if is_at_once { earliest } else { next.parts_from(@glide) }
+  time = if is_at_once { first_changeable } else { next.parts_from(@glide) }
 
-  prove every t in earliest..end { (next.level_at(t) == @glide.level_at(t)) == (t < time) }
+  prove every t in first_changeable..end { (next.level_at(t) == @glide.level_at(t)) == (t < time) }
 
   prove every t in end..@ring.written { @timeline.frame_at(t) == silence } by {
     silent_without_tracks(@timeline, t)

@@ -93,9 +93,10 @@ pub fn Timeline.end(self) -> Int {
 // and before it if a track was queued into silence, and then skipped before it started.
 pub fn Timeline.music_end(self) -> Int {
   claim result == 0 or @has_sound_at(result - 1)
-  claim every earliest: Int {
-    if @is_ready(earliest) {
-      @end() <= max(result, earliest) and every time in earliest..result { @has_sound_at(time) }
+  claim every first_changeable: Int {
+    if @is_ready(first_changeable) {
+      @end() <= max(result, first_changeable)
+        and every time in first_changeable..result { @has_sound_at(time) }
     }
   }
 
@@ -115,23 +116,23 @@ pub fn Timeline.music_end(self) -> Int {
 }
 
 // Whether no track sounds at the first frame that can be changed.
-pub fn Timeline.is_silent_at(self, earliest: Int) -> Bool {
-  proved require @is_ready(earliest)
-  claim result == not @has_sound_at(earliest)
+pub fn Timeline.is_silent_at(self, first_changeable: Int) -> Bool {
+  proved require @is_ready(first_changeable)
+  claim result == not @has_sound_at(first_changeable)
   claim if result {
-    every time: Int { time < earliest or not @has_sound_at(time) }
+    every time: Int { time < first_changeable or not @has_sound_at(time) }
   }
 
   // The first test saves searching the skipped tracks while there's a turn still to come.
-  @end() <= earliest and @music_end() <= earliest
+  @end() <= first_changeable and @music_end() <= first_changeable
 }
 
-// Adds a track after the others, but not before `earliest`, and returns when it starts.
-pub fn Timeline.append(edit self, take track: Track, earliest: Size) -> Size {
+// Adds a track after the others, but not before `first_changeable`, and returns when it starts.
+pub fn Timeline.append(edit self, take track: Track, first_changeable: Size) -> Size {
   spec before = old self
 
-  proved require @is_ready(earliest)
-  claim result == max(before.end(), earliest)
+  proved require @is_ready(first_changeable)
+  claim result == max(before.end(), first_changeable)
   claim @end() == result + (old track).frames.size - @entry_of(old track, result)
   claim @music_end() == max(@end(), before.music_end()) by { prove @has_sound_at(@end() - 1) }
   claim @next_number == before.next_number + 1
@@ -153,11 +154,11 @@ pub fn Timeline.append(edit self, take track: Track, earliest: Size) -> Size {
     @holds(number) == (before.holds(number) or number == before.next_number)
   }
 
-  claim before.plays_on_at(earliest) or not @plays_on_at(earliest)
-  claim @is_ready(earliest)
-  claim @track_to_skip(earliest) == before.track_to_skip(earliest)
+  claim before.plays_on_at(first_changeable) or not @plays_on_at(first_changeable)
+  claim @is_ready(first_changeable)
+  claim @track_to_skip(first_changeable) == before.track_to_skip(first_changeable)
 
-  start = max(@end(), earliest)
+  start = max(@end(), first_changeable)
   entry = if @match_beats and start == @last_mix { track.lead_in() } else { 0 }
   end = time_after(start, track.frames.size - entry)
   @slots.push(Slot { number: @next_number, track, start, end, entry, rise_start: @last_mix })
@@ -169,20 +170,20 @@ pub fn Timeline.append(edit self, take track: Track, earliest: Size) -> Size {
   start
 }
 
-// Ends the current track on its first beat from `earliest` on, and brings the others forward. If a
-// skip is already waiting for that beat, this one drops the track that would have started there.
-// A beat that's partway through the track makes a mix.
-pub fn Timeline.skip(edit self, earliest: Size) -> Cut? {
+// Ends the current track on its first beat from `first_changeable` on, and brings the others
+// forward. If a skip is already waiting for that beat, this one drops the track that would have
+// started there. A beat that's partway through the track makes a mix.
+pub fn Timeline.skip(edit self, first_changeable: Size) -> Cut? {
   spec before = old self
-  spec number = before.track_to_skip(earliest)
+  spec number = before.track_to_skip(first_changeable)
 
-  proved require @is_ready(earliest)
-  claim (result is not none) == before.has_track_to_skip(earliest)
-  claim result is none or before.has_sound_at(earliest)
+  proved require @is_ready(first_changeable)
+  claim (result is not none) == before.has_track_to_skip(first_changeable)
+  claim result is none or before.has_sound_at(first_changeable)
   claim if result is none { identical(self, before) }
   claim @next_number == before.next_number and @has_settings_of(before)
   claim if result is some(cut) {
-    before.is_first_beat(cut.time, earliest)
+    before.is_first_beat(cut.time, first_changeable)
       and before.is_rest_of_track(cut.time, cut.time + cut.removed - @position_at(cut.time))
       and @end() == before.end() - cut.removed
       and cut.removed >= 0
@@ -205,7 +206,8 @@ pub fn Timeline.skip(edit self, earliest: Size) -> Cut? {
   }
 
   claim if result is some(cut) {
-    @has_passed(number, cut.time, before) and @track_to_skip(earliest) == before.track_after(number)
+    @has_passed(number, cut.time, before)
+      and @track_to_skip(first_changeable) == before.track_after(number)
   }
 
   claim every other: Int {
@@ -216,36 +218,36 @@ pub fn Timeline.skip(edit self, earliest: Size) -> Cut? {
     @fades_out(number, cut.time, before) and @keeps_tracks_before(number, before)
   }
 
-  claim before.plays_on_at(earliest) or not @plays_on_at(earliest)
-  claim @is_ready(earliest)
+  claim before.plays_on_at(first_changeable) or not @plays_on_at(first_changeable)
+  claim @is_ready(first_changeable)
 
-  index = try @slots.find_where(slot => slot.end > earliest and not slot.is_skipped)
+  index = try @slots.find_where(slot => slot.end > first_changeable and not slot.is_skipped)
   slot = @slots[index]
-  position = slot.track.next_beat(slot.position_at(max(earliest, slot.start)))
+  position = slot.track.next_beat(slot.position_at(max(first_changeable, slot.start)))
   beat = slot.start + (position - slot.entry)
-  proof queue_is_plain(self, index, earliest)
+  proof queue_is_plain(self, index, first_changeable)
   removed = @cut(index, beat)
 
   proof cut_moves_the_queue(self, before, index, beat, removed)
   proof cut_keeps_the_rest(self, before, index, beat, removed)
   proof cut_fades_out(self, before, index, beat, removed)
   proof cut_passes(self, before, index, beat, removed)
-  proof cut_is_prompt(before, index, beat, earliest)
-  proof cut_stays_ready(self, before, index, beat, removed, earliest)
+  proof cut_is_prompt(before, index, beat, first_changeable)
+  proof cut_stays_ready(self, before, index, beat, removed, first_changeable)
   Cut { time: beat, removed }
 }
 
-// Takes out a track that starts no sooner than `earliest` and hasn't been skipped, and brings the
-// others forward. Returns when it would have started.
-pub fn Timeline.remove(edit self, number: Int, earliest: Size) -> Size? {
+// Takes out a track that starts no sooner than `first_changeable` and hasn't been skipped, and
+// brings the others forward. Returns when it would have started.
+pub fn Timeline.remove(edit self, number: Int, first_changeable: Size) -> Size? {
   spec before = old self
 
-  proved require @is_ready(earliest)
-  claim (result is not none) == before.can_remove(number, earliest)
+  proved require @is_ready(first_changeable)
+  claim (result is not none) == before.can_remove(number, first_changeable)
   claim if result is none { identical(self, before) }
   claim @next_number == before.next_number
   claim @has_settings_of(before) and @last_mix == before.last_mix
-  claim if result is some(start) { start >= earliest and before.has_sound_at(start) }
+  claim if result is some(start) { start >= first_changeable and before.has_sound_at(start) }
   claim if result is some(start) { @lacks_track(number, start, before) }
   claim if result is some(start) {
     every t: Int {
@@ -254,32 +256,33 @@ pub fn Timeline.remove(edit self, number: Int, earliest: Size) -> Size? {
   }
 
   claim if result is not none {
-    to_skip = before.track_to_skip(earliest)
-    @track_to_skip(earliest) == if to_skip == number { before.track_after(number) } else { to_skip }
+    to_skip = before.track_to_skip(first_changeable)
+    @track_to_skip(first_changeable)
+      == if to_skip == number { before.track_after(number) } else { to_skip }
   }
 
   claim every rate: Int {
     if before.is_all_at(rate) { @is_all_at(rate) }
   }
 
-  claim before.plays_on_at(earliest) or not @plays_on_at(earliest)
-  claim @is_ready(earliest)
+  claim before.plays_on_at(first_changeable) or not @plays_on_at(first_changeable)
+  claim @is_ready(first_changeable)
 
   index = @slots.partition_point(slot => slot.number < number)
   slot = try @slots.get(index)
   prove slot.start == slot.end or @voice_at(slot.number, slot.start) is not none
-  if slot.number != number or slot.is_skipped or slot.start < earliest { return none }
+  if slot.number != number or slot.is_skipped or slot.start < first_changeable { return none }
 
   // It's dropped whole, as by a second press, and then its empty slot goes too.
   start = slot.start
-  proof queue_is_plain(self, index, earliest)
+  proof queue_is_plain(self, index, first_changeable)
   removed = @cut(index, start)
   spec dropped = self
   @slots.remove(index)
 
   proof removal_moves_the_queue(self, dropped, before, index, removed)
   proof removal_keeps_the_rest(self, dropped, before, index, removed)
-  proof removal_stays_ready(self, dropped, before, index, removed, earliest)
+  proof removal_stays_ready(self, dropped, before, index, removed, first_changeable)
   start
 }
 
@@ -550,10 +553,10 @@ pub spec fn Timeline.is_same_from(self, from: Int, before: Timeline) -> Bool {
 }
 
 // Whether the tracks that were queued before a certain one sound just as they did.
-pub spec fn Timeline.keeps_tracks_before(self, first: Int, before: Timeline) -> Bool {
-  every number: Int {
+pub spec fn Timeline.keeps_tracks_before(self, number: Int, before: Timeline) -> Bool {
+  every other: Int {
     every time: Int {
-      number >= first or identical(@voice_at(number, time), before.voice_at(number, time))
+      other >= number or identical(@voice_at(other, time), before.voice_at(other, time))
     }
   }
 }
@@ -657,31 +660,41 @@ pub spec fn Timeline.is_beat(self, time: Int) -> Bool {
   origin.track.is_beat(origin.position)
 }
 
-pub spec fn Timeline.is_first_beat(self, time: Int, earliest: Int) -> Bool {
-  time >= earliest and @is_beat(time) and every t in earliest..time { not @is_beat(t) }
+pub spec fn Timeline.is_first_beat(self, time: Int, first_changeable: Int) -> Bool {
+  time >= first_changeable
+    and @is_beat(time)
+    and every t in first_changeable..time { not @is_beat(t) }
 }
 
 // The first beat from any time on is at most two seconds later.
-pub proof fn first_beat_is_near(timeline: Timeline, time: Int, earliest: Int, sample_rate: Int) {
-  require sample_rate >= 1, timeline.is_all_at(sample_rate), timeline.is_first_beat(time, earliest)
-  claim time <= earliest + 2 * sample_rate
+pub proof fn first_beat_is_near(
+  timeline: Timeline,
+  time: Int,
+  first_changeable: Int,
+  sample_rate: Int,
+) {
+  require sample_rate >= 1,
+    timeline.is_all_at(sample_rate),
+    timeline.is_first_beat(time, first_changeable)
+  claim time <= first_changeable + 2 * sample_rate
 
   // It's no later than the track's next beat, or the end that an earlier skip gave the track.
-  if timeline.slots.find_where(slot => slot.covers(earliest)) is some(index) {
+  if timeline.slots.find_where(slot => slot.covers(first_changeable)) is some(index) {
     slot = timeline.slots[index]
-    beat = min(slot.start - slot.entry + slot.track.next_beat(slot.position(earliest)), slot.end)
+    beat =
+      min(slot.start - slot.entry + slot.track.next_beat(slot.position(first_changeable)), slot.end)
     prove timeline.is_beat(beat)
   }
 }
 
-pub spec fn Timeline.has_track_to_skip(self, earliest: Int) -> Bool {
-  any slot in @slots { slot.end > earliest and not slot.is_skipped }
+pub spec fn Timeline.has_track_to_skip(self, first_changeable: Int) -> Bool {
+  any slot in @slots { slot.end > first_changeable and not slot.is_skipped }
 }
 
 // The number of the track that a skip would end. If there's none, it's the next one to be queued.
-pub spec fn Timeline.track_to_skip(self, earliest: Int) -> Int {
-  index =
-    @slots.find_where(slot => slot.end > earliest and not slot.is_skipped) else return @next_number
+pub spec fn Timeline.track_to_skip(self, first_changeable: Int) -> Int {
+  index = @slots.find_where(slot => slot.end > first_changeable and not slot.is_skipped)
+    else return @next_number
 
   @slots[index].number
 }
@@ -716,10 +729,10 @@ pub spec fn Timeline.has_passed(self, number: Int, time: Int, before: Timeline) 
 
 // Whether a track is still in the queue, no skip has passed it, and none of it is too soon to
 // change.
-pub spec fn Timeline.can_remove(self, number: Int, earliest: Int) -> Bool {
+pub spec fn Timeline.can_remove(self, number: Int, first_changeable: Int) -> Bool {
   @holds(number)
-    and number >= @track_to_skip(earliest)
-    and every time: Int { time >= earliest or @voice_at(number, time) is none }
+    and number >= @track_to_skip(first_changeable)
+    and every time: Int { time >= first_changeable or @voice_at(number, time) is none }
 }
 
 // Whether the queue is what it was before, without one track whose turn began at a time. The next
@@ -749,38 +762,38 @@ pub spec fn Timeline.is_rest_of_track(self, from: Int, to: Int) -> Bool {
 }
 
 // What holds from the first frame that can be changed. Further back there may be gaps.
-pub spec fn Timeline.is_ready(self, earliest: Int) -> Bool {
-  @has_no_gaps(earliest)
-    and @skips_are_prompt(earliest)
-    and @skips_are_in_order(earliest)
-    and @mixes_are_in_order(earliest)
+pub spec fn Timeline.is_ready(self, first_changeable: Int) -> Bool {
+  @has_no_gaps(first_changeable)
+    and @skips_are_prompt(first_changeable)
+    and @skips_are_in_order(first_changeable)
+    and @mixes_are_in_order(first_changeable)
 }
 
 // Any track that's still to be skipped or queued starts no sooner than the last mix.
-spec fn Timeline.mixes_are_in_order(self, earliest: Int) -> Bool {
-  @last_mix <= max(@end(), earliest) and every slot in @slots {
-    slot.is_skipped or slot.end <= earliest or slot.end > @last_mix
+spec fn Timeline.mixes_are_in_order(self, first_changeable: Int) -> Bool {
+  @last_mix <= max(@end(), first_changeable) and every slot in @slots {
+    slot.is_skipped or slot.end <= first_changeable or slot.end > @last_mix
   }
 }
 
-spec fn Timeline.has_no_gaps(self, earliest: Int) -> Bool {
-  every time in earliest..@end() { @has_music_at(time) }
+spec fn Timeline.has_no_gaps(self, first_changeable: Int) -> Bool {
+  every time in first_changeable..@end() { @has_music_at(time) }
 }
 
 // No skip that's waiting has a beat before its own.
-spec fn Timeline.skips_are_prompt(self, earliest: Int) -> Bool {
+spec fn Timeline.skips_are_prompt(self, first_changeable: Int) -> Bool {
   every slot in @slots {
-    every time in max(earliest, slot.start)..slot.end {
+    every time in max(first_changeable, slot.start)..slot.end {
       not (slot.is_skipped and slot.track.is_beat(slot.position(time)))
     }
   }
 }
 
 // The tracks that have been skipped come before those that still can be.
-spec fn Timeline.skips_are_in_order(self, earliest: Int) -> Bool {
+spec fn Timeline.skips_are_in_order(self, first_changeable: Int) -> Bool {
   every j in 0..@slots.size {
     every i in 0..j {
-      if @slots[j].is_skipped { @slots[i].is_skipped or @slots[i].end <= earliest }
+      if @slots[j].is_skipped { @slots[i].is_skipped or @slots[i].end <= first_changeable }
     }
   }
 }

@@ -12,16 +12,16 @@ spec fn Timeline.can_cut(self, index: Int, beat: Int) -> Bool {
     and (index + 1 == @slots.size or @slots[index + 1].start == @slots[index].end)
 }
 
-spec fn Timeline.is_next_to_skip(self, index: Int, earliest: Int) -> Bool {
+spec fn Timeline.is_next_to_skip(self, index: Int, first_changeable: Int) -> Bool {
   0 <= index < @slots.size
-    and @slots[index].end > earliest
+    and @slots[index].end > first_changeable
     and not @slots[index].is_skipped
-    and every i in 0..index { @slots[i].is_skipped or @slots[i].end <= earliest }
+    and every i in 0..index { @slots[i].is_skipped or @slots[i].end <= first_changeable }
 }
 
-proof fn queue_is_plain(timeline: Timeline, index: Int, earliest: Int) {
-  require timeline.is_ready(earliest), 0 <= index < timeline.slots.size
-  require timeline.slots[index].end > earliest, not timeline.slots[index].is_skipped
+proof fn queue_is_plain(timeline: Timeline, index: Int, first_changeable: Int) {
+  require timeline.is_ready(first_changeable), 0 <= index < timeline.slots.size
+  require timeline.slots[index].end > first_changeable, not timeline.slots[index].is_skipped
   claim timeline.can_cut(index, timeline.slots[index].end)
 
   if index + 1 < timeline.slots.size { prove timeline.has_music_at(timeline.slots[index].end) }
@@ -106,17 +106,17 @@ proof fn cut_passes(after: Timeline, before: Timeline, index: Int, beat: Int, re
   claim before.is_rest_of_track(beat, beat + removed - after.position_at(beat))
 }
 
-// Whether a time is a track's first beat from `earliest` on.
-spec fn Slot.is_first_beat(self, beat: Int, earliest: Int) -> Bool {
-  max(earliest, @start) <= beat <= @end
+// Whether a time is a track's first beat from `first_changeable` on.
+spec fn Slot.is_first_beat(self, beat: Int, first_changeable: Int) -> Bool {
+  max(first_changeable, @start) <= beat <= @end
     and @track.is_beat(@position(beat))
-    and every time in max(earliest, @start)..beat { not @track.is_beat(@position(time)) }
+    and every time in max(first_changeable, @start)..beat { not @track.is_beat(@position(time)) }
 }
 
-proof fn cut_is_prompt(timeline: Timeline, index: Int, beat: Int, earliest: Int) {
-  require timeline.is_ready(earliest), timeline.is_next_to_skip(index, earliest)
-  require timeline.slots[index].is_first_beat(beat, earliest)
-  claim timeline.is_first_beat(beat, earliest)
+proof fn cut_is_prompt(timeline: Timeline, index: Int, beat: Int, first_changeable: Int) {
+  require timeline.is_ready(first_changeable), timeline.is_next_to_skip(index, first_changeable)
+  require timeline.slots[index].is_first_beat(beat, first_changeable)
+  claim timeline.is_first_beat(beat, first_changeable)
 }
 
 proof fn cut_stays_ready(
@@ -125,21 +125,21 @@ proof fn cut_stays_ready(
   index: Int,
   beat: Int,
   removed: Int,
-  earliest: Int,
+  first_changeable: Int,
 ) {
   require after.is_cut_of(before, index, beat, removed)
-  require before.is_ready(earliest), before.is_next_to_skip(index, earliest)
-  require before.slots[index].is_first_beat(beat, earliest)
-  claim after.is_ready(earliest)
+  require before.is_ready(first_changeable), before.is_next_to_skip(index, first_changeable)
+  require before.slots[index].is_first_beat(beat, first_changeable)
+  claim after.is_ready(first_changeable)
   claim every t in beat..before.end() { removed == 0 or after.has_moved_at(t, before) } by {
     prove before.has_music_at(t)
   }
 
-  claim after.track_to_skip(earliest) == before.track_after(before.slots[index].number)
+  claim after.track_to_skip(first_changeable) == before.track_after(before.slots[index].number)
 
   // The music has only moved, so no gap has opened.
   cut_moves_the_queue(after, before, index, beat, removed)
-  prove every t in earliest..after.end() { after.has_music_at(t) } by {
+  prove every t in first_changeable..after.end() { after.has_music_at(t) } by {
     prove before.has_music_at(if t < beat { t } else { t + removed })
   }
 }
@@ -285,28 +285,28 @@ proof fn removal_stays_ready(
   before: Timeline,
   index: Int,
   removed: Int,
-  earliest: Int,
+  first_changeable: Int,
 ) {
   require after.is_removal_of(dropped, before, index, removed)
 
   spec slot = before.slots[index]
-  spec to_skip = before.track_to_skip(earliest)
+  spec to_skip = before.track_to_skip(first_changeable)
 
-  require before.is_ready(earliest), slot.start >= earliest
+  require before.is_ready(first_changeable), slot.start >= first_changeable
 
-  claim after.is_ready(earliest)
+  claim after.is_ready(first_changeable)
   claim every t in slot.start..before.end() { after.has_moved_at(t, before) } by {
     prove before.has_music_at(t)
     empty_slot_is_unheard(after, dropped, index, t)
   }
 
-  claim after.track_to_skip(earliest)
+  claim after.track_to_skip(first_changeable)
     == if to_skip == slot.number { before.track_after(to_skip) } else { to_skip }
 
-  prove slot.start == earliest or before.has_music_at(slot.start - 1)
-  prove slot.start <= max(after.end(), earliest)
+  prove slot.start == first_changeable or before.has_music_at(slot.start - 1)
+  prove slot.start <= max(after.end(), first_changeable)
   cut_moves_the_queue(dropped, before, index, slot.start, removed)
-  prove every t in earliest..after.end() { after.has_music_at(t) } by {
+  prove every t in first_changeable..after.end() { after.has_music_at(t) } by {
     prove before.has_music_at(if t < slot.start { t } else { t + removed })
     empty_slot_is_unheard(after, dropped, index, t)
   }

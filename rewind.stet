@@ -210,7 +210,7 @@ pub fn Player.remaining(self) -> Int {
   // It ends on the last frame of music, so it's 0 as soon as there's none left to hear.
   claim result == 0 or @has_sound_at(@now() + result - 1)
 
-  max(@timeline.music_end() - @now(), 0)
+  max(@timeline.sound_end() - @now(), 0)
 }
 
 // Says where the buffered music came from, in queue order. Stretches overlap in a mix.
@@ -315,7 +315,7 @@ pub fn Player.enqueue(edit self, take next: Track) -> ignorable Report fails Wro
   }
 
   start = @timeline.append(next, first_changeable)
-  prove every t in @timeline.music_end()..@ring.written { @timeline.frame_at(t) == silence } by {
+  prove every t in @timeline.sound_end()..@ring.written { @timeline.frame_at(t) == silence } by {
     silent_without_tracks(@timeline, t)
   }
 
@@ -350,7 +350,7 @@ pub fn Player.set_volume(edit self, volume: Volume) -> ignorable Report {
   if volume == @volume { return @report(first_changeable, 0) }
 
   // A step can't click if there's no sound for it to interrupt.
-  end = @timeline.music_end()
+  end = @timeline.sound_end()
   is_at_once = first_changeable == @fresh_start or end <= first_changeable
   next = if is_at_once {
     Glide.at_rest(@glide.steps, volume)
@@ -412,11 +412,11 @@ pub fn Player.skip(edit self) -> ignorable Report fails NothingToSkip {
   claim never allocates
 
   old_end = @timeline.end()
-  Cut { time, removed } = @timeline.skip(@ring.first_changeable()) else fail NothingToSkip {}
+  Cut { time, distance } = @timeline.skip(@ring.first_changeable()) else fail NothingToSkip {}
   proof first_beat_is_near(before.timeline, time, before.first_changeable(), @sample_rate)
 
   // If the beat is the track's own end, it ends when it would have anyway.
-  if removed == 0 { return @report(time, 0) }
+  if distance == 0 { return @report(time, 0) }
   @report(time, redo(edit @ring, @timeline, @glide, time, old_end))
 }
 
@@ -515,7 +515,7 @@ fn render(edit output: Ring, plan: Timeline, glide: Glide, from: Int, to: Int) -
       count = min(source.size, to - time)
       output.write(time, source[..count], glide.target)
       time += count
-    } else if time < plan.music_end() {
+    } else if time < plan.sound_end() {
       count = min(block_size, to - time)
       render_block(edit output, plan, glide, time, count)
       time += count
@@ -689,11 +689,11 @@ pub spec fn Player.redid_just_the_affected(self, report: Report, before: Player)
 // Whether the queue from a time on is what it was before, without the rest of one track and what
 // the next one leaves out as it enters.
 pub spec fn Player.lacks_rest_of_track(self, from: Int, before: Player) -> Bool {
-  removed = before.timeline.end() - @timeline.end()
-  before.timeline.is_rest_of_track(from, from + removed - @timeline.position_at(from))
+  distance = before.timeline.end() - @timeline.end()
+  before.timeline.is_rest_of_track(from, from + distance - @timeline.position_at(from))
     and every time: Int {
       if time >= from {
-        identical(@origin_at(time), before.origin_at(time + removed))
+        identical(@origin_at(time), before.origin_at(time + distance))
       }
     }
 }

@@ -8,8 +8,9 @@ part proofs/edits, proofs/shares
 // When a mix begins. Before the first, it's as if there was one a whole fade before time 0.
 type MixTime = Int where -max_fade <= it <= 1 << 56
 
-// A track has its turn from `start` until just before `end`. A skip may bring the end forward, as
-// far as the start, and the track then fades out from there.
+// A track has its turn from `start` until just before `end`. A cut may bring the end forward, as
+// far as the start, and the track then fades out from there. So it may sound after its turn.
+// A skip and a removal both cut a track, but only a skipped one keeps its slot.
 type Slot {
   number: Int,
   track: Track,
@@ -17,7 +18,7 @@ type Slot {
   end: Size,
   entry: Size,          // The position that it plays at `start`.
   rise_start: MixTime,  // The last mix that began by `start`. The track's share rises from there.
-  is_skipped: Bool = false,
+  is_cut: Bool = false,
 }
 
 fn Slot.position_at(self, time: Int) -> Int {
@@ -74,8 +75,8 @@ pub data Stretch { start: Int, end: Int, track_number: Int, position: Int }
 // The most frames that are mixed at once, since they have to fit on the stack.
 pub const block_size = 256
 
-// A skip brought the rest of the queue forward by `removed` frames at a time.
-pub data Cut { time: Int, removed: Int }
+// A skip ended a track's turn at `time`, and brought the rest of the queue forward by `distance`.
+pub data Cut { time: Int, distance: Int }
 
 pub fn Timeline.new(steps: Steps, match_beats: Bool) -> Timeline {
   Timeline { slots: [], next_number: 0, steps, match_beats, last_mix: -steps }
@@ -91,7 +92,7 @@ pub fn Timeline.end(self) -> Int {
 
 // The time from which there is only silence. It's after `end` if a track is still fading out then,
 // and before it if a track was queued into silence, and then skipped before it started.
-pub fn Timeline.music_end(self) -> Int {
+pub fn Timeline.sound_end(self) -> Int {
   claim result == 0 or @has_sound_at(result - 1)
   claim every first_changeable: Int {
     if @is_ready(first_changeable) {
@@ -124,7 +125,7 @@ pub fn Timeline.is_silent_at(self, first_changeable: Int) -> Bool {
   }
 
   // The first test saves searching the skipped tracks while there's a turn still to come.
-  @end() <= first_changeable and @music_end() <= first_changeable
+  @end() <= first_changeable and @sound_end() <= first_changeable
 }
 
 // Adds a track after the others, but not before `first_changeable`, and returns when it starts.
@@ -134,7 +135,7 @@ pub fn Timeline.append(edit self, take track: Track, first_changeable: Size) -> 
   proved require @is_ready(first_changeable)
   claim result == max(before.end(), first_changeable)
   claim @end() == result + (old track).frames.size - @entry_of(old track, result)
-  claim @music_end() == max(@end(), before.music_end()) by { prove @has_sound_at(@end() - 1) }
+  claim @sound_end() == max(@end(), before.sound_end()) by { prove @has_sound_at(@end() - 1) }
   claim @next_number == before.next_number + 1
   claim @has_settings_of(before) and @last_mix == before.last_mix
   claim every time: Int { result <= time < @end() or @is_same_at(time, before) }
@@ -184,20 +185,20 @@ pub fn Timeline.skip(edit self, first_changeable: Size) -> Cut? {
   claim @next_number == before.next_number and @has_settings_of(before)
   claim if result is some(cut) {
     before.is_first_beat(cut.time, first_changeable)
-      and before.is_rest_of_track(cut.time, cut.time + cut.removed - @position_at(cut.time))
-      and @end() == before.end() - cut.removed
-      and cut.removed >= 0
+      and before.is_rest_of_track(cut.time, cut.time + cut.distance - @position_at(cut.time))
+      and @end() == before.end() - cut.distance
+      and cut.distance >= 0
   }
 
   claim if result is some(cut) {
     every t: Int {
-      identical(@origin_at(t), before.origin_at(if t < cut.time { t } else { t + cut.removed }))
+      identical(@origin_at(t), before.origin_at(if t < cut.time { t } else { t + cut.distance }))
     }
   }
 
   claim if result is some(cut) {
     every t: Int {
-      if cut.removed > 0 and cut.time <= t < before.end() {
+      if cut.distance > 0 and cut.time <= t < before.end() {
         @has_moved_at(t, before)
       } else {
         @is_same_at(t, before)
@@ -221,20 +222,20 @@ pub fn Timeline.skip(edit self, first_changeable: Size) -> Cut? {
   claim before.plays_on_at(first_changeable) or not @plays_on_at(first_changeable)
   claim @is_ready(first_changeable)
 
-  index = try @slots.find_where(slot => slot.end > first_changeable and not slot.is_skipped)
+  index = try @slots.find_where(slot => slot.end > first_changeable and not slot.is_cut)
   slot = @slots[index]
   position = slot.track.next_beat(slot.position_at(max(first_changeable, slot.start)))
   beat = slot.start + (position - slot.entry)
   proof queue_is_plain(self, index, first_changeable)
-  removed = @cut(index, beat)
+  distance = @cut(index, beat)
 
-  proof cut_moves_the_queue(self, before, index, beat, removed)
-  proof cut_keeps_the_rest(self, before, index, beat, removed)
-  proof cut_fades_out(self, before, index, beat, removed)
-  proof cut_passes(self, before, index, beat, removed)
+  proof cut_moves_the_queue(self, before, index, beat, distance)
+  proof cut_keeps_the_rest(self, before, index, beat, distance)
+  proof cut_fades_out(self, before, index, beat, distance)
+  proof cut_passes(self, before, index, beat, distance)
   proof cut_is_prompt(before, index, beat, first_changeable)
-  proof cut_stays_ready(self, before, index, beat, removed, first_changeable)
-  Cut { time: beat, removed }
+  proof cut_stays_ready(self, before, index, beat, distance, first_changeable)
+  Cut { time: beat, distance }
 }
 
 // Takes out a track that starts no sooner than `first_changeable` and hasn't been skipped, and
@@ -271,56 +272,57 @@ pub fn Timeline.remove(edit self, number: Int, first_changeable: Size) -> Size? 
   index = @slots.partition_point(slot => slot.number < number)
   slot = try @slots.get(index)
   prove slot.start == slot.end or @voice_at(slot.number, slot.start) is not none
-  if slot.number != number or slot.is_skipped or slot.start < first_changeable { return none }
+  if slot.number != number or slot.is_cut or slot.start < first_changeable { return none }
 
   // It's dropped whole, as by a second press, and then its empty slot goes too.
   start = slot.start
   proof queue_is_plain(self, index, first_changeable)
-  removed = @cut(index, start)
+  distance = @cut(index, start)
   spec dropped = self
   @slots.remove(index)
 
-  proof removal_moves_the_queue(self, dropped, before, index, removed)
-  proof removal_keeps_the_rest(self, dropped, before, index, removed)
-  proof removal_stays_ready(self, dropped, before, index, removed, first_changeable)
+  proof removal_moves_the_queue(self, dropped, before, index, distance)
+  proof removal_keeps_the_rest(self, dropped, before, index, distance)
+  proof removal_stays_ready(self, dropped, before, index, distance, first_changeable)
   start
 }
 
-// Ends a track's turn at a time, and returns how far that brings the others forward.
+// Ends a track's turn on a beat, for a skip or a removal, and returns how far that brings the
+// others forward.
 fn Timeline.cut(edit self, index: Int, beat: Size) -> Int {
   proved require @can_cut(index, beat)
   claim @is_cut_of(old self, index, beat, result)
 
-  edit skipped = @slots[index]
-  var removed: Int = skipped.end - beat
-  if skipped.start < beat < skipped.end { @last_mix = beat }
-  skipped.end = beat
-  skipped.is_skipped = true
+  edit ended = @slots[index]
+  var distance: Int = ended.end - beat
+  if ended.start < beat < ended.end { @last_mix = beat }
+  ended.end = beat
+  ended.is_cut = true
 
   // Leaving out the next track's lead-in is like skipping a little more.
   if @match_beats and beat == @last_mix and edit @slots.get(index + 1) is some(next) {
     next.entry = next.track.lead_in()
     next.start += next.entry
-    removed += next.entry
+    distance += next.entry
   }
 
   spec unmoved = @slots
   for later in index + 1..@slots.size {
     invariant @slots.size == unmoved.size and every i, slot in @slots {
       if index < i < later {
-        slot.is_moved(unmoved[i], removed, @last_mix)
+        slot.is_moved(unmoved[i], distance, @last_mix)
       } else {
         identical(slot, unmoved[i])
       }
     }
 
     edit slot = @slots[later]
-    slot.start -= removed
-    slot.end -= removed
+    slot.start -= distance
+    slot.end -= distance
     slot.rise_start = @last_mix
   }
 
-  removed
+  distance
 }
 
 // Returns the frames from a time to the end of a track's turn, if it's heard alone and in full.
@@ -440,7 +442,7 @@ fn Timeline.count_ended(self, time: Int) -> Int { @slots.partition_point(slot =>
 
 spec fn Slot.is_valid(self) -> Bool {
   @rise_start <= @start <= @end <= @limit()
-    and (@is_skipped or @end == @limit())
+    and (@is_cut or @end == @limit())
     and @entry < @track.frames.size
     and (@entry == 0 or @start == @rise_start)
 }
@@ -583,10 +585,12 @@ pub spec fn Timeline.fades_out(self, number: Int, time: Int, before: Timeline) -
   }
 }
 
-pub spec fn Timeline.has_music_at(self, time: Int) -> Bool {
+// Whether it's some track's turn at a time. A track that's only fading out doesn't count.
+pub spec fn Timeline.has_turn_at(self, time: Int) -> Bool {
   any slot in @slots { slot.covers(time) }
 }
 
+// Whether some track sounds at a time, even one that's fading out.
 pub spec fn Timeline.has_sound_at(self, time: Int) -> Bool {
   any slot in @slots { slot.share(time, @steps) > 0 }
 }
@@ -688,12 +692,12 @@ pub proof fn first_beat_is_near(
 }
 
 pub spec fn Timeline.has_track_to_skip(self, first_changeable: Int) -> Bool {
-  any slot in @slots { slot.end > first_changeable and not slot.is_skipped }
+  any slot in @slots { slot.end > first_changeable and not slot.is_cut }
 }
 
 // The number of the track that a skip would end. If there's none, it's the next one to be queued.
 pub spec fn Timeline.track_to_skip(self, first_changeable: Int) -> Int {
-  index = @slots.find_where(slot => slot.end > first_changeable and not slot.is_skipped)
+  index = @slots.find_where(slot => slot.end > first_changeable and not slot.is_cut)
     else return @next_number
 
   @slots[index].number
@@ -757,7 +761,7 @@ pub spec fn Timeline.lacks_track(self, number: Int, start: Int, before: Timeline
 // Whether two times are a place in a track that hasn't been skipped, and that track's end.
 pub spec fn Timeline.is_rest_of_track(self, from: Int, to: Int) -> Bool {
   any slot in @slots {
-    not slot.is_skipped and slot.start <= from <= to and to == slot.end
+    not slot.is_cut and slot.start <= from <= to and to == slot.end
   }
 }
 
@@ -772,19 +776,19 @@ pub spec fn Timeline.is_ready(self, first_changeable: Int) -> Bool {
 // Any track that's still to be skipped or queued starts no sooner than the last mix.
 spec fn Timeline.mixes_are_in_order(self, first_changeable: Int) -> Bool {
   @last_mix <= max(@end(), first_changeable) and every slot in @slots {
-    slot.is_skipped or slot.end <= first_changeable or slot.end > @last_mix
+    slot.is_cut or slot.end <= first_changeable or slot.end > @last_mix
   }
 }
 
 spec fn Timeline.has_no_gaps(self, first_changeable: Int) -> Bool {
-  every time in first_changeable..@end() { @has_music_at(time) }
+  every time in first_changeable..@end() { @has_turn_at(time) }
 }
 
 // No skip that's waiting has a beat before its own.
 spec fn Timeline.skips_are_prompt(self, first_changeable: Int) -> Bool {
   every slot in @slots {
     every time in max(first_changeable, slot.start)..slot.end {
-      not (slot.is_skipped and slot.track.is_beat(slot.position(time)))
+      not (slot.is_cut and slot.track.is_beat(slot.position(time)))
     }
   }
 }
@@ -793,7 +797,7 @@ spec fn Timeline.skips_are_prompt(self, first_changeable: Int) -> Bool {
 spec fn Timeline.skips_are_in_order(self, first_changeable: Int) -> Bool {
   every j in 0..@slots.size {
     every i in 0..j {
-      if @slots[j].is_skipped { @slots[i].is_skipped or @slots[i].end <= first_changeable }
+      if @slots[j].is_cut { @slots[i].is_cut or @slots[i].end <= first_changeable }
     }
   }
 }

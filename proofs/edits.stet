@@ -6,7 +6,7 @@ spec fn Timeline.can_cut(self, index: Int, beat: Int) -> Bool {
   0 <= index < @slots.size
     and @last_mix <= @slots[index].start <= beat <= @slots[index].end
     and (every i in index..@slots.size {
-      not @slots[i].is_skipped and @slots[i].rise_start == @last_mix
+      not @slots[i].is_cut and @slots[i].rise_start == @last_mix
     })
     and (every i in index + 1..@slots.size { @slots[i].entry == 0 })
     and (index + 1 == @slots.size or @slots[index + 1].start == @slots[index].end)
@@ -15,16 +15,16 @@ spec fn Timeline.can_cut(self, index: Int, beat: Int) -> Bool {
 spec fn Timeline.is_next_to_skip(self, index: Int, first_changeable: Int) -> Bool {
   0 <= index < @slots.size
     and @slots[index].end > first_changeable
-    and not @slots[index].is_skipped
-    and every i in 0..index { @slots[i].is_skipped or @slots[i].end <= first_changeable }
+    and not @slots[index].is_cut
+    and every i in 0..index { @slots[i].is_cut or @slots[i].end <= first_changeable }
 }
 
 proof fn queue_is_plain(timeline: Timeline, index: Int, first_changeable: Int) {
   require timeline.is_ready(first_changeable), 0 <= index < timeline.slots.size
-  require timeline.slots[index].end > first_changeable, not timeline.slots[index].is_skipped
+  require timeline.slots[index].end > first_changeable, not timeline.slots[index].is_cut
   claim timeline.can_cut(index, timeline.slots[index].end)
 
-  if index + 1 < timeline.slots.size { prove timeline.has_music_at(timeline.slots[index].end) }
+  if index + 1 < timeline.slots.size { prove timeline.has_turn_at(timeline.slots[index].end) }
 }
 
 spec fn Slot.is_same_track(self, other: Slot) -> Bool {
@@ -37,31 +37,31 @@ spec fn Slot.is_moved(self, before: Slot, distance: Int, mix: Int) -> Bool {
     and @end == before.end - distance
     and @entry == before.entry
     and @rise_start == mix
-    and @is_skipped == before.is_skipped
+    and @is_cut == before.is_cut
 }
 
-spec fn Timeline.is_cut_of(self, before: Timeline, index: Int, beat: Int, removed: Int) -> Bool {
+spec fn Timeline.is_cut_of(self, before: Timeline, index: Int, beat: Int, distance: Int) -> Bool {
   if not before.can_cut(index, beat) or @slots.size != before.slots.size { return false }
   (slot, was) = (@slots[index], before.slots[index])
   lead_in = if index + 1 < @slots.size { @entry_of(@slots[index + 1].track, beat) } else { 0 }
   @has_settings_of(before)
     and @next_number == before.next_number
     and @last_mix == (if was.start < beat < was.end { beat } else { before.last_mix })
-    and removed == was.end - beat + lead_in
+    and distance == was.end - beat + lead_in
     and (every i in 0..index { identical(@slots[i], before.slots[i]) })
     and slot.is_same_track(was)
     and slot.start == was.start
     and slot.end == beat
     and slot.entry == was.entry
     and slot.rise_start == was.rise_start
-    and slot.is_skipped
+    and slot.is_cut
     and every i in index + 1..@slots.size {
       @slots[i].is_same_track(before.slots[i])
         and @slots[i].entry == (if i == index + 1 { lead_in } else { 0 })
-        and @slots[i].start == before.slots[i].start + @slots[i].entry - removed
-        and @slots[i].end == before.slots[i].end - removed
+        and @slots[i].start == before.slots[i].start + @slots[i].entry - distance
+        and @slots[i].end == before.slots[i].end - distance
         and @slots[i].rise_start == @last_mix
-        and not @slots[i].is_skipped
+        and not @slots[i].is_cut
     }
 }
 
@@ -70,12 +70,12 @@ proof fn cut_moves_the_queue(
   before: Timeline,
   index: Int,
   beat: Int,
-  removed: Int,
+  distance: Int,
 ) {
-  require after.is_cut_of(before, index, beat, removed)
-  claim removed >= 0 and after.end() == before.end() - removed
+  require after.is_cut_of(before, index, beat, distance)
+  claim distance >= 0 and after.end() == before.end() - distance
   claim every t: Int {
-    identical(after.origin_at(t), before.origin_at(if t < beat { t } else { t + removed }))
+    identical(after.origin_at(t), before.origin_at(if t < beat { t } else { t + distance }))
   }
 }
 
@@ -84,26 +84,26 @@ proof fn cut_keeps_the_rest(
   before: Timeline,
   index: Int,
   beat: Int,
-  removed: Int,
+  distance: Int,
 ) {
-  require after.is_cut_of(before, index, beat, removed)
+  require after.is_cut_of(before, index, beat, distance)
   claim after.keeps_tracks_before(before.slots[index].number, before)
   claim every t: Int {
-    (removed > 0 and beat <= t < before.end()) or after.is_same_at(t, before)
+    (distance > 0 and beat <= t < before.end()) or after.is_same_at(t, before)
   } by {
-    if not (removed > 0 and beat <= t < before.end()) { slots_agree(after, before, t) }
+    if not (distance > 0 and beat <= t < before.end()) { slots_agree(after, before, t) }
   }
 }
 
-proof fn cut_fades_out(after: Timeline, before: Timeline, index: Int, beat: Int, removed: Int) {
-  require after.is_cut_of(before, index, beat, removed)
+proof fn cut_fades_out(after: Timeline, before: Timeline, index: Int, beat: Int, distance: Int) {
+  require after.is_cut_of(before, index, beat, distance)
   claim after.fades_out(before.slots[index].number, beat, before)
 }
 
-proof fn cut_passes(after: Timeline, before: Timeline, index: Int, beat: Int, removed: Int) {
-  require after.is_cut_of(before, index, beat, removed)
+proof fn cut_passes(after: Timeline, before: Timeline, index: Int, beat: Int, distance: Int) {
+  require after.is_cut_of(before, index, beat, distance)
   claim after.has_passed(before.slots[index].number, beat, before)
-  claim before.is_rest_of_track(beat, beat + removed - after.position_at(beat))
+  claim before.is_rest_of_track(beat, beat + distance - after.position_at(beat))
 }
 
 // Whether a time is a track's first beat from `first_changeable` on.
@@ -124,23 +124,23 @@ proof fn cut_stays_ready(
   before: Timeline,
   index: Int,
   beat: Int,
-  removed: Int,
+  distance: Int,
   first_changeable: Int,
 ) {
-  require after.is_cut_of(before, index, beat, removed)
+  require after.is_cut_of(before, index, beat, distance)
   require before.is_ready(first_changeable), before.is_next_to_skip(index, first_changeable)
   require before.slots[index].is_first_beat(beat, first_changeable)
   claim after.is_ready(first_changeable)
-  claim every t in beat..before.end() { removed == 0 or after.has_moved_at(t, before) } by {
-    prove before.has_music_at(t)
+  claim every t in beat..before.end() { distance == 0 or after.has_moved_at(t, before) } by {
+    prove before.has_turn_at(t)
   }
 
   claim after.track_to_skip(first_changeable) == before.track_after(before.slots[index].number)
 
-  // The music has only moved, so no gap has opened.
-  cut_moves_the_queue(after, before, index, beat, removed)
-  prove every t in first_changeable..after.end() { after.has_music_at(t) } by {
-    prove before.has_music_at(if t < beat { t } else { t + removed })
+  // The turns have only moved, so no gap has opened.
+  cut_moves_the_queue(after, before, index, beat, distance)
+  prove every t in first_changeable..after.end() { after.has_turn_at(t) } by {
+    prove before.has_turn_at(if t < beat { t } else { t + distance })
   }
 }
 
@@ -227,10 +227,10 @@ spec fn Timeline.is_removal_of(
   dropped: Timeline,
   before: Timeline,
   index: Int,
-  removed: Int,
+  distance: Int,
 ) -> Bool {
   0 <= index < before.slots.size
-    and dropped.is_cut_of(before, index, before.slots[index].start, removed)
+    and dropped.is_cut_of(before, index, before.slots[index].start, distance)
     and @lacks_run(dropped, index, index + 1)
 }
 
@@ -247,9 +247,9 @@ proof fn removal_moves_the_queue(
   dropped: Timeline,
   before: Timeline,
   index: Int,
-  removed: Int,
+  distance: Int,
 ) {
-  require after.is_removal_of(dropped, before, index, removed)
+  require after.is_removal_of(dropped, before, index, distance)
 
   spec slot = before.slots[index]
   claim after.lacks_track(slot.number, slot.start, before)
@@ -258,9 +258,9 @@ proof fn removal_moves_the_queue(
     empty_slot_is_unheard(after, dropped, index, t)
   }
 
-  cut_moves_the_queue(dropped, before, index, slot.start, removed)
-  cut_keeps_the_rest(dropped, before, index, slot.start, removed)
-  cut_passes(dropped, before, index, slot.start, removed)
+  cut_moves_the_queue(dropped, before, index, slot.start, distance)
+  cut_keeps_the_rest(dropped, before, index, slot.start, distance)
+  cut_passes(dropped, before, index, slot.start, distance)
 }
 
 proof fn removal_keeps_the_rest(
@@ -268,14 +268,14 @@ proof fn removal_keeps_the_rest(
   dropped: Timeline,
   before: Timeline,
   index: Int,
-  removed: Int,
+  distance: Int,
 ) {
-  require after.is_removal_of(dropped, before, index, removed)
+  require after.is_removal_of(dropped, before, index, distance)
 
   spec start = before.slots[index].start
   claim every t: Int { start <= t < before.end() or after.is_same_at(t, before) } by {
     empty_slot_is_unheard(after, dropped, index, t)
-    cut_keeps_the_rest(dropped, before, index, start, removed)
+    cut_keeps_the_rest(dropped, before, index, start, distance)
   }
 }
 
@@ -284,10 +284,10 @@ proof fn removal_stays_ready(
   dropped: Timeline,
   before: Timeline,
   index: Int,
-  removed: Int,
+  distance: Int,
   first_changeable: Int,
 ) {
-  require after.is_removal_of(dropped, before, index, removed)
+  require after.is_removal_of(dropped, before, index, distance)
 
   spec slot = before.slots[index]
   spec to_skip = before.track_to_skip(first_changeable)
@@ -296,18 +296,18 @@ proof fn removal_stays_ready(
 
   claim after.is_ready(first_changeable)
   claim every t in slot.start..before.end() { after.has_moved_at(t, before) } by {
-    prove before.has_music_at(t)
+    prove before.has_turn_at(t)
     empty_slot_is_unheard(after, dropped, index, t)
   }
 
   claim after.track_to_skip(first_changeable)
     == if to_skip == slot.number { before.track_after(to_skip) } else { to_skip }
 
-  prove slot.start == first_changeable or before.has_music_at(slot.start - 1)
+  prove slot.start == first_changeable or before.has_turn_at(slot.start - 1)
   prove slot.start <= max(after.end(), first_changeable)
-  cut_moves_the_queue(dropped, before, index, slot.start, removed)
-  prove every t in first_changeable..after.end() { after.has_music_at(t) } by {
-    prove before.has_music_at(if t < slot.start { t } else { t + removed })
+  cut_moves_the_queue(dropped, before, index, slot.start, distance)
+  prove every t in first_changeable..after.end() { after.has_turn_at(t) } by {
+    prove before.has_turn_at(if t < slot.start { t } else { t + distance })
     empty_slot_is_unheard(after, dropped, index, t)
   }
 }

@@ -114,8 +114,8 @@ pub fn Track.next_beat(self, position: Int) -> Int {
   if @beats.is_empty() { return position }
   marked = @beats.get(@beats.partition_point(beat => beat < position)) else @frames.size
 
-  // A skip waits two seconds at most. Doubling the sample rate could overflow.
-  if marked - position - @sample_rate > @sample_rate { position } else { marked }
+  // A skip waits two seconds at most.
+  if @is_over_two_seconds(marked - position) { position } else { marked }
 }
 
 // The frames before the first marked beat, which a matched mix leaves out. It's 0 if there's no
@@ -129,8 +129,11 @@ internal fn Track.lead_in(self) -> Size {
   claim result < @frames.size and @is_beat(result)
 
   beat = @beats.first() else return 0
-  if beat - @sample_rate > @sample_rate { 0 } else { beat }
+  if @is_over_two_seconds(beat) { 0 } else { beat }
 }
+
+// It subtracts the sample rate, since doubling that could overflow.
+fn Track.is_over_two_seconds(self, length: Size) -> Bool { length - @sample_rate > @sample_rate }
 
 spec fn are_in_order_inside(beats: [Int], length: Int) -> Bool {
   (every beat in beats { 0 <= beat < length })

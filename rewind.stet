@@ -80,9 +80,12 @@ pub type Player {
   pub readonly sample_rate: SampleRate,
   pub readonly volume: Volume = 100,  // The latest to be set, which a glide may not have reached.
   glide: Glide,
-  fresh_start: Size = 0,  // The last frame at which a track was queued into silence.
   ring: Ring,
   timeline: Timeline,
+
+  // The last frame at which the music starts from nothing, so that the volume may step there. It's
+  // time 0 until a track is queued into silence.
+  fresh_start: Size,
 }
   // Beyond the margin, the ring never holds sound that a command has made stale.
   claim every time in @ring.first_changeable()..@ring.written {
@@ -185,6 +188,7 @@ pub fn Player.new(settings: Settings) -> Player {
     glide: Glide.at_rest(steps, 100),
     ring: Ring.new(settings.depth, settings.margin),
     timeline: Timeline(steps, settings.match_beats),
+    fresh_start: 0,
   }
 }
 
@@ -324,7 +328,7 @@ pub fn Player.enqueue(edit self, take next: Track) -> ignorable Report fails Wro
 
 // Glides to a volume, from the first frame that can still be changed. If that begins by retracing
 // a glide that's under way, the report gives the frame at which the two part. The change is made at
-// once if that first frame is silent, or if a track was queued into silence there.
+// once if that first frame is time 0, if it's silent, or if a track was queued into silence there.
 pub fn Player.set_volume(edit self, volume: Volume) -> ignorable Report {
   spec before = old self
 
@@ -349,17 +353,14 @@ pub fn Player.set_volume(edit self, volume: Volume) -> ignorable Report {
   first_changeable = @ring.first_changeable()
   if volume == @volume { return @report(first_changeable, 0) }
 
-  // A step can't click if there's no sound for it to interrupt.
-  end = @timeline.sound_end()
-  is_at_once = first_changeable == @fresh_start or end <= first_changeable
-  next = if is_at_once {
-    Glide.at_rest(@glide.steps, volume)
+  (next, time) = if @can_step_volume() {
+    (Glide.at_rest(@glide.steps, volume), first_changeable)
   } else {
-    @glide.toward(volume, first_changeable)
+    gliding = @glide.toward(volume, first_changeable)
+    (gliding, gliding.parts_from(@glide))
   }
 
-  time = if is_at_once { first_changeable } else { next.parts_from(@glide) }
-
+  end = @timeline.sound_end()
   prove every t in first_changeable..end { (next.level_at(t) == @glide.level_at(t)) == (t < time) }
 
   prove every t in end..@ring.written { @timeline.frame_at(t) == silence } by {
@@ -459,6 +460,12 @@ pub fn Player.remove(edit self, track_number: Int) -> ignorable Report fails Not
   start = @timeline.remove(track_number, @ring.first_changeable())
     else fail NotRemovable { track_number }
   @report(start, redo(edit @ring, @timeline, @glide, start, old_end))
+}
+
+// A step can't click if there's no sound for it to interrupt.
+fn Player.can_step_volume(self) -> Bool {
+  first_changeable = @ring.first_changeable()
+  first_changeable == @fresh_start or @timeline.is_silent_at(first_changeable)
 }
 
 fn Player.report(self, time: Int, redone: Int) -> Report {

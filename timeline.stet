@@ -103,9 +103,13 @@ pub fn Timeline.sound_end(self) -> Int {
 
   claim every time: Int { time < result or not @has_sound_at(time) }
 
-  var end: Int = @slots.last_where(slot => slot.start < slot.end)?.end else 0
-  for index, slot in @slots[..@count_ended(@last_mix)] {
-    invariant every other in @slots { other.start == other.end or other.end <= end }
+  fading = @count_fading()
+  var end: Int = @slots[fading..].last_where(slot => slot.start < slot.end)?.end else 0
+  for index, slot in @slots[..fading] {
+    invariant every i in fading..@slots.size {
+      @slots[i].start == @slots[i].end or @slots[i].end <= end
+    }
+
     invariant every i in 0..index {
       @slots[i].start == @slots[i].end or @slots[i].stop(@steps) <= end
     }
@@ -124,8 +128,9 @@ pub fn Timeline.is_silent_at(self, first_changeable: Int) -> Bool {
     every time: Int { time < first_changeable or not @has_sound_at(time) }
   }
 
-  // The first test saves searching the skipped tracks while there's a turn still to come.
-  @end() <= first_changeable and @sound_end() <= first_changeable
+  // This doesn't ask `sound_end`, which would search all the skipped tracks on every command.
+  @end() <= first_changeable
+    and @slots[..@count_fading()].all(slot => slot.stop(@steps) <= first_changeable)
 }
 
 // Adds a track after the others, but not before `first_changeable`, and returns when it starts.
@@ -155,7 +160,7 @@ pub fn Timeline.append(edit self, take track: Track, first_changeable: Size) -> 
     @holds(number) == (before.holds(number) or number == before.next_number)
   }
 
-  claim before.plays_on_at(first_changeable) or not @plays_on_at(first_changeable)
+  claim @keeps_the_break_at(first_changeable, before)
   claim @is_ready(first_changeable)
   claim @track_to_skip(first_changeable) == before.track_to_skip(first_changeable)
 
@@ -219,7 +224,7 @@ pub fn Timeline.skip(edit self, first_changeable: Size) -> Cut? {
     @fades_out(number, cut.time, before) and @keeps_tracks_before(number, before)
   }
 
-  claim before.plays_on_at(first_changeable) or not @plays_on_at(first_changeable)
+  claim @keeps_the_break_at(first_changeable, before)
   claim @is_ready(first_changeable)
 
   index = try @slots.find_where(slot => slot.end > first_changeable and not slot.is_cut)
@@ -266,7 +271,7 @@ pub fn Timeline.remove(edit self, number: Int, first_changeable: Size) -> Size? 
     if before.is_all_at(rate) { @is_all_at(rate) }
   }
 
-  claim before.plays_on_at(first_changeable) or not @plays_on_at(first_changeable)
+  claim @keeps_the_break_at(first_changeable, before)
   claim @is_ready(first_changeable)
 
   index = @slots.partition_point(slot => slot.number < number)
@@ -346,9 +351,9 @@ pub fn Timeline.mix(self, start: Size, edit out: [Frame]) {
   require out.size <= block_size
   claim every i in 0..out.size { out[i] == @frame_at(start + i) }
 
-  // Only a track whose turn ended by the last mix may be fading out. The queue may be long, so
-  // the others are left out unless their turn is in this block.
-  fading = @count_ended(@last_mix)
+  // The queue may be long, so a track is left out unless it may be fading or has its turn in this
+  // block.
+  fading = @count_fading()
   first = max(fading, @count_ended(start))
   last = max(first, @slots.partition_point(slot => slot.start < start + out.size))
 
@@ -439,6 +444,9 @@ pub fn Timeline.forget_before(edit self, time: Int) {
 
 // How many tracks' turns have ended by a time.
 fn Timeline.count_ended(self, time: Int) -> Int { @slots.partition_point(slot => slot.end <= time) }
+
+// How many tracks may be fading out. They're the first ones, whose turns ended by the last mix.
+fn Timeline.count_fading(self) -> Int { @count_ended(@last_mix) }
 
 spec fn Slot.is_valid(self) -> Bool {
   @rise_start <= @start <= @end <= @limit()
@@ -545,7 +553,7 @@ pub spec fn Timeline.is_same_from(self, from: Int, before: Timeline) -> Bool {
       @has_turn_after(number, from) == before.has_turn_after(number, from)
     })
     and (every time: Int { time < from or @is_same_at(time, before) })
-    and (every time: Int { before.plays_on_at(time) or not @plays_on_at(time) })
+    and (every time: Int { @keeps_the_break_at(time, before) })
     and (every time: Int {
       if time >= from and before.is_ready(time) { @is_ready(time) }
     })
@@ -595,10 +603,17 @@ pub spec fn Timeline.has_sound_at(self, time: Int) -> Bool {
   any slot in @slots { slot.share(time, @steps) > 0 }
 }
 
+// Whether one track sounds both at a time and in the frame before it.
 pub spec fn Timeline.plays_on_at(self, time: Int) -> Bool {
   any slot in @slots {
     slot.share(time - 1, @steps) > 0 and slot.share(time, @steps) > 0
   }
+}
+
+// Whether no track plays on into a time, if none did before. The player may have let the volume
+// step at such a break, and that would click if an edit then made a track play across it.
+pub spec fn Timeline.keeps_the_break_at(self, time: Int, before: Timeline) -> Bool {
+  before.plays_on_at(time) or not @plays_on_at(time)
 }
 
 pub spec fn Timeline.holds_nothing_ended_by(self, time: Int) -> Bool {

@@ -469,7 +469,7 @@ spec fn are_making_room(slots: [Slot]) -> Bool {
 }
 
 // The share that has been gained by a time, since a mix began.
-pub spec fn risen(mix: Int, time: Int, steps: Int) -> Int { max(0, min(time - mix + 1, steps)) }
+spec fn risen(mix: Int, time: Int, steps: Int) -> Int { max(0, min(time - mix + 1, steps)) }
 
 spec fn Slot.share(self, time: Int, steps: Int) -> Int {
   if @covers(time) {

@@ -137,7 +137,7 @@ The sound:
 - Outside fades and glides, the sound is a track's own frames at the volume, and each sample is
   within one step of the exact product. Volume 100 is exact, and 0 is silent.
 
-Fades and glides (mostly in mix_rules.stet):
+Fades and glides (mostly in claims/fades_and_glides.stet):
 - Each sample is within two steps of the sum of each track's sample times its share, times the
   volume. The shares never add up to more than 1, so a mix never clips.
 - While a track sounds, its share moves by at most 1/`fade` a frame. A skipped track fades all the
@@ -149,7 +149,7 @@ Fades and glides (mostly in mix_rules.stet):
   there, or if one was queued into silence there. Setting the latest value again changes nothing,
   even during a glide.
 - A track that's queued into silence is at the latest volume for as long as its first frame can be
-  changed, whatever calls follow (proved.stet). Queuing any other track leaves the glide as it was.
+  changed, whatever calls follow (claims/several_calls.stet). Queuing any other track leaves the glide as it was.
 - No call makes the volume move by more than 100/`fade` points between two frames of one track.
 - A skip makes a mix just when it lands partway through a track. That track then loses 1/`fade` a
   frame, the rest of the queue gains as much from 0, and earlier fades go on as they were. After any
@@ -170,7 +170,7 @@ Skips and beats:
 - A skip ends the track whose turn it is at the first frame that can be changed. If that one has
   been skipped already, it ends the next that hasn't been skipped or removed. It's refused only if
   there's no such track.
-- Two skips with no other call between them pass two tracks on the same beat (proved.stet). If less
+- Two skips with no other call between them pass two tracks on the same beat (claims/several_calls.stet). If less
   than the margin is buffered, even a `fill` between them can put the second on a later beat.
 - `Track` accepts just the tracks that have frames, and whose beats are in order and inside them.
 - `with_tempo` accepts any tempo whose beat is at least two frames long, if the first beat is inside
@@ -206,7 +206,7 @@ Running it:
   an end.
 - After a `fill`, the player holds no track that has been played or has faded.
 - Making a track or a player never panics. Nor does any of a player's calls, while what it has
-  played and queued comes to less than 36,000 years and 2^56 frames (proved.stet). That leaves out
+  played and queued comes to less than 36,000 years and 2^56 frames (claims/several_calls.stet). That leaves out
   running out of memory, and an argument that's outside its range, such as a volume of 110. The
   range is checked at run time, unless the caller proves it.
 

@@ -17,7 +17,7 @@ import ./timeline {
 }
 import ./track
 
-part mix_rules
+part claims/fades_and_glides
 
 pub type BadTrack = track.BadTrack
 pub type Frame = sound.Frame

@@ -3,7 +3,7 @@
 import ./sound { Blend, Frame, Steps, blend_of_one, blended, fits, max_fade, silence, time_after }
 import ./track { Track }
 
-part proofs/edits, proofs/shares
+part proofs/beats, proofs/edits, proofs/shares
 
 // When a mix begins. Before the first, it's as if there was one a whole fade before time 0.
 type MixTime = Int where -max_fade <= it <= 1 << 56
@@ -683,27 +683,6 @@ pub spec fn Timeline.is_first_beat(self, time: Int, first_changeable: Int) -> Bo
   time >= first_changeable
     and @is_beat(time)
     and every t in first_changeable..time { not @is_beat(t) }
-}
-
-// The first beat from any time on is at most two seconds later.
-pub proof fn first_beat_is_near(
-  timeline: Timeline,
-  time: Int,
-  first_changeable: Int,
-  sample_rate: Int,
-) {
-  require sample_rate >= 1,
-    timeline.is_all_at(sample_rate),
-    timeline.is_first_beat(time, first_changeable)
-  claim time <= first_changeable + 2 * sample_rate
-
-  // It's no later than the track's next beat, or the end that an earlier skip gave the track.
-  if timeline.slots.find_where(slot => slot.covers(first_changeable)) is some(index) {
-    slot = timeline.slots[index]
-    beat =
-      min(slot.start - slot.entry + slot.track.next_beat(slot.position(first_changeable)), slot.end)
-    prove timeline.is_beat(beat)
-  }
 }
 
 pub spec fn Timeline.has_track_to_skip(self, first_changeable: Int) -> Bool {

@@ -1,5 +1,6 @@
-// Rules about several calls, which are proved by making those calls. Nothing runs this file.
-import ./rewind { Frame, Player, Report, Track, Volume }
+// Rules about several calls, which are proved by making those calls. Nothing runs or imports this
+// file, but `stet prove` and a release both prove it.
+import ../rewind { Frame, Player, Report, Track, Volume }
 
 // Two presses, with nothing played between them, land on the same beat. From there the class hears
 // the track after next from where it enters, or silence if there's no such track.

@@ -3,6 +3,7 @@
 import ./sound { Blend, Frame, Steps, blend_of_one, blended, fits, max_fade, silence, time_after }
 import ./track { Track }
 
+part definitions/timeline, definitions/timeline_edits
 part proofs/beats, proofs/edits, proofs/shares
 
 // When a mix begins. Before the first, it's as if there was one a whole fade before time 0.
@@ -447,351 +448,3 @@ fn Timeline.count_ended(self, time: Int) -> Int { @slots.partition_point(slot =>
 
 // How many tracks may be fading out. They're the first ones, whose turns ended by the last mix.
 fn Timeline.count_fading(self) -> Int { @count_ended(@last_mix) }
-
-spec fn Slot.is_valid(self) -> Bool {
-  @rise_start <= @start <= @end <= @limit()
-    and (@is_cut or @end == @limit())
-    and @entry < @track.frames.size
-    and (@entry == 0 or @start == @rise_start)
-}
-
-spec fn Slot.covers(self, time: Int) -> Bool { @start <= time < @end }
-
-// Whether a skip ended the track's turn partway through, and so made a mix.
-spec fn Slot.is_mixed_out(self) -> Bool { @start < @end < @limit() }
-
-spec fn are_making_room(slots: [Slot]) -> Bool {
-  every j in 0..slots.size {
-    every i in 0..j {
-      not slots[i].is_mixed_out() or slots[i].end <= slots[j].rise_start
-    }
-  }
-}
-
-// The share that has been gained by a time, since a mix began.
-spec fn risen(mix: Int, time: Int, steps: Int) -> Int { max(0, min(time - mix + 1, steps)) }
-
-spec fn Slot.share(self, time: Int, steps: Int) -> Int {
-  if @covers(time) {
-    risen(@rise_start, time, steps)
-  } else if @start < @end <= time < @limit() {
-    max(risen(@rise_start, @end - 1, steps) - (time - @end + 1), 0)
-  } else {
-    0
-  }
-}
-
-spec fn Slot.position(self, time: Int) -> Int { @entry + time - @start }
-
-spec fn Slot.frame_at(self, time: Int) -> Frame { @track.frames.get(@position(time)) else silence }
-
-spec fn Slot.voice_at(self, time: Int, steps: Int) -> Voice? {
-  share = @share(time, steps)
-  if share == 0 { return none }
-  Voice { track: @track, position: @position(time), share }
-}
-
-// Sums over the tracks at a time: of their shares, and of each sample times its share.
-pub spec data Totals { shares: Int, left: Int, right: Int }
-
-spec fn totals(slots: [Slot], time: Int, steps: Int) -> Totals {
-  Totals {
-    shares: slots.sum(slot => slot.share(time, steps)),
-    left: slots.sum(slot => slot.frame_at(time).left * slot.share(time, steps)),
-    right: slots.sum(slot => slot.frame_at(time).right * slot.share(time, steps)),
-  }
-}
-
-pub spec fn Timeline.totals_at(self, time: Int) -> Totals { totals(@slots, time, @steps) }
-
-// What one track adds to the sound at a time. Its share is above 0.
-pub spec data Voice { track: Track, position: Int, share: Int }
-
-pub spec fn Timeline.voice_at(self, number: Int, time: Int) -> Voice? {
-  index = try @slots.find_where(slot => slot.number == number)
-  @slots[index].voice_at(time, @steps)
-}
-
-pub spec fn Timeline.share_of(self, number: Int, time: Int) -> Int {
-  @voice_at(number, time)?.share else 0
-}
-
-pub spec fn Timeline.has_settings_of(self, before: Timeline) -> Bool {
-  @steps == before.steps and @match_beats == before.match_beats
-}
-
-// Whether a time has the same tracks as before, at the same positions and shares.
-pub spec fn Timeline.is_same_at(self, time: Int, before: Timeline) -> Bool {
-  @frame_at(time) == before.frame_at(time)
-    and identical(@origin_at(time), before.origin_at(time))
-    and @has_sound_at(time) == before.has_sound_at(time)
-    and every number: Int {
-      identical(@voice_at(number, time), before.voice_at(number, time))
-    }
-}
-
-// Whether a time has another place in the queue than it had before.
-pub spec fn Timeline.has_moved_at(self, time: Int, before: Timeline) -> Bool {
-  match (@origin_at(time), before.origin_at(time)) {
-    (none, none) => false
-    (some(now), some(was)) => now.number != was.number or now.position != was.position
-    else => true
-  }
-}
-
-// Whether nothing has changed that matters from a time on.
-pub spec fn Timeline.is_same_from(self, from: Int, before: Timeline) -> Bool {
-  @has_settings_of(before)
-    and @last_mix == before.last_mix
-    and @next_number == before.next_number
-    and (every rate: Int {
-      if before.is_all_at(rate) { @is_all_at(rate) }
-    })
-    and max(@end(), from) == max(before.end(), from)
-    and (every number: Int { before.holds(number) or not @holds(number) })
-    and (every number: Int {
-      @has_turn_after(number, from) == before.has_turn_after(number, from)
-    })
-    and (every time: Int { time < from or @is_same_at(time, before) })
-    and (every time: Int { @keeps_the_break_at(time, before) })
-    and (every time: Int {
-      if time >= from and before.is_ready(time) { @is_ready(time) }
-    })
-    and every time: Int {
-      time < from or @track_to_skip(time) == before.track_to_skip(time)
-    }
-}
-
-// Whether the tracks that were queued before a certain one sound just as they did.
-pub spec fn Timeline.keeps_tracks_before(self, number: Int, before: Timeline) -> Bool {
-  every other: Int {
-    every time: Int {
-      other >= number or identical(@voice_at(other, time), before.voice_at(other, time))
-    }
-  }
-}
-
-// The position at which a track enters, if it starts at a time.
-pub spec fn Timeline.entry_of(self, track: Track, time: Int) -> Int {
-  if @match_beats and time == @last_mix { track.lead_in() } else { 0 }
-}
-
-// Whether a skip that ended a track's turn at a time treated it as it should. If that was partway
-// through, a mix begins, and the track plays on and loses a step each frame. Otherwise it's silent.
-pub spec fn Timeline.fades_out(self, number: Int, time: Int, before: Timeline) -> Bool {
-  is_mix = before.track_at(time - 1) == number and before.track_at(time) == number
-  last_share = before.share_of(number, time - 1)
-  @last_mix == (if is_mix { time } else { before.last_mix }) and every t: Int {
-    share = last_share - (t - time + 1)
-    if t < time {
-      true
-    } else if is_mix and share > 0 and before.voice_at(number, t) is some(voice) {
-      identical(@voice_at(number, t), some(Voice { ..voice, share }))
-    } else {
-      @voice_at(number, t) is none
-    }
-  }
-}
-
-// Whether it's some track's turn at a time. A track that's only fading out doesn't count.
-pub spec fn Timeline.has_turn_at(self, time: Int) -> Bool {
-  any slot in @slots { slot.covers(time) }
-}
-
-// Whether some track sounds at a time, even one that's fading out.
-pub spec fn Timeline.has_sound_at(self, time: Int) -> Bool {
-  any slot in @slots { slot.share(time, @steps) > 0 }
-}
-
-// Whether one track sounds both at a time and in the frame before it.
-pub spec fn Timeline.plays_on_at(self, time: Int) -> Bool {
-  any slot in @slots {
-    slot.share(time - 1, @steps) > 0 and slot.share(time, @steps) > 0
-  }
-}
-
-// Whether no track plays on into a time, if none did before. The player may have let the volume
-// step at such a break, and that would click if an edit then made a track play across it.
-pub spec fn Timeline.keeps_the_break_at(self, time: Int, before: Timeline) -> Bool {
-  before.plays_on_at(time) or not @plays_on_at(time)
-}
-
-pub spec fn Timeline.holds_nothing_ended_by(self, time: Int) -> Bool {
-  every slot in @slots { slot.stop(@steps) > time }
-}
-
-pub spec fn Timeline.is_all_at(self, sample_rate: Int) -> Bool {
-  every slot in @slots { slot.track.sample_rate == sample_rate }
-}
-
-// A place in one of the queued tracks. It holds the whole track, so a claim about origins covers
-// both the sound and the beats.
-pub spec data Origin { number: Int, track: Track, position: Int }
-
-// The track whose turn it is at a time, if there is one. Others may still be fading out.
-pub spec fn Timeline.origin_at(self, time: Int) -> Origin? {
-  index = try @slots.find_where(slot => slot.covers(time))
-  slot = @slots[index]
-  Origin { number: slot.number, track: slot.track, position: slot.position(time) }
-}
-
-// Its position, or 0 if there's none.
-pub spec fn Timeline.position_at(self, time: Int) -> Int { @origin_at(time)?.position else 0 }
-
-// The sound that belongs at a time, at full volume.
-pub spec fn Timeline.frame_at(self, time: Int) -> Frame {
-  opaque
-  blended(@totals_at(time).left, @totals_at(time).right, @steps)
-}
-
-// Whether a list has all the music between two times and nothing else, in queue order, with one
-// stretch for each track. They only overlap if there's a fade.
-pub spec fn Timeline.is_listed_by(self, stretches: [Stretch], from: Int, to: Int) -> Bool {
-  (every stretch in stretches {
-    from <= stretch.start < stretch.end <= to and @agrees_with(stretch)
-  })
-    and (every number: Int {
-      every time in from..to {
-        @voice_at(number, time) is none or any stretch in stretches {
-          stretch.track_number == number and stretch.start <= time < stretch.end
-        }
-      }
-    })
-    and every j in 0..stretches.size {
-      every i in 0..j {
-        (@steps > 1 or stretches[i].end <= stretches[j].start)
-          and stretches[i].track_number < stretches[j].track_number
-      }
-    }
-}
-
-// Whether a stretch's track sounds in each of its frames, from the position that it says.
-spec fn Timeline.agrees_with(self, stretch: Stretch) -> Bool {
-  every time in stretch.start..stretch.end {
-    @voice_at(stretch.track_number, time) is some(voice)
-      and voice.position == stretch.position + time - stretch.start
-  }
-}
-
-// Whether a skip may land at a time. It may in silence, which is where the last track ends.
-pub spec fn Timeline.is_beat(self, time: Int) -> Bool {
-  origin = @origin_at(time) else return true
-  origin.track.is_beat(origin.position)
-}
-
-pub spec fn Timeline.is_first_beat(self, time: Int, first_changeable: Int) -> Bool {
-  time >= first_changeable
-    and @is_beat(time)
-    and every t in first_changeable..time { not @is_beat(t) }
-}
-
-pub spec fn Timeline.has_track_to_skip(self, first_changeable: Int) -> Bool {
-  any slot in @slots { slot.end > first_changeable and not slot.is_cut }
-}
-
-// The number of the track that a skip would end. If there's none, it's the next one to be queued.
-pub spec fn Timeline.track_to_skip(self, first_changeable: Int) -> Int {
-  index = @slots.find_where(slot => slot.end > first_changeable and not slot.is_cut)
-    else return @next_number
-
-  @slots[index].number
-}
-
-// Whether a track has been queued, and hasn't been removed or let go of.
-pub spec fn Timeline.holds(self, number: Int) -> Bool {
-  any slot in @slots { slot.number == number }
-}
-
-spec fn Timeline.has_turn_after(self, number: Int, time: Int) -> Bool {
-  any slot in @slots { slot.number == number and slot.end > time }
-}
-
-// The next number that's held after one. If there's none, it's the next one to be queued.
-pub spec fn Timeline.track_after(self, number: Int) -> Int {
-  index = @slots.find_where(slot => slot.number > number) else return @next_number
-  @slots[index].number
-}
-
-// The number of the track that's playing at a time. In silence, it's the next one to be queued.
-pub spec fn Timeline.track_at(self, time: Int) -> Int { @origin_at(time)?.number else @next_number }
-
-// Whether the queue moves on from one track at a time. What has been taken out was all that
-// track's, apart from a matched lead-in. The one after it starts there, unless it was the last.
-pub spec fn Timeline.has_passed(self, number: Int, time: Int, before: Timeline) -> Bool {
-  (every t in time..time + before.end() - @end() - @position_at(time) {
-    before.track_at(t) == number
-  })
-    and @track_at(time) == before.track_after(number)
-    and if @origin_at(time) is some(origin) { origin.position == @entry_of(origin.track, time) }
-}
-
-// Whether a track is still in the queue, no skip has passed it, and none of it is too soon to
-// change.
-pub spec fn Timeline.can_remove(self, number: Int, first_changeable: Int) -> Bool {
-  @holds(number)
-    and number >= @track_to_skip(first_changeable)
-    and every time: Int { time >= first_changeable or @voice_at(number, time) is none }
-}
-
-// Whether the queue is what it was before, without one track whose turn began at a time. The next
-// one enters there, and the rest follow as they did.
-pub spec fn Timeline.lacks_track(self, number: Int, start: Int, before: Timeline) -> Bool {
-  Origin { track, position, .. } = before.origin_at(start) else return false
-  distance = track.frames.size - position + @position_at(start)
-  before.track_at(start) == number
-    and before.track_at(start - 1) != number
-    and (every other: Int { @holds(other) == (before.holds(other) and other != number) })
-    and @keeps_tracks_before(number, before)
-    and @track_at(start) == before.track_after(number)
-    and (if @origin_at(start) is some(next) { next.position == @entry_of(next.track, start) })
-    and every time: Int {
-      identical(
-        @origin_at(time),
-        before.origin_at(if time < start { time } else { time + distance }),
-      )
-    }
-}
-
-// Whether two times are a place in a track that hasn't been skipped, and that track's end.
-pub spec fn Timeline.is_rest_of_track(self, from: Int, to: Int) -> Bool {
-  any slot in @slots {
-    not slot.is_cut and slot.start <= from <= to and to == slot.end
-  }
-}
-
-// What holds from the first frame that can be changed. Further back there may be gaps.
-pub spec fn Timeline.is_ready(self, first_changeable: Int) -> Bool {
-  @has_no_gaps(first_changeable)
-    and @skips_are_prompt(first_changeable)
-    and @skips_are_in_order(first_changeable)
-    and @mixes_are_in_order(first_changeable)
-}
-
-// Any track that's still to be skipped or queued starts no sooner than the last mix.
-spec fn Timeline.mixes_are_in_order(self, first_changeable: Int) -> Bool {
-  @last_mix <= max(@end(), first_changeable) and every slot in @slots {
-    slot.is_cut or slot.end <= first_changeable or slot.end > @last_mix
-  }
-}
-
-spec fn Timeline.has_no_gaps(self, first_changeable: Int) -> Bool {
-  every time in first_changeable..@end() { @has_turn_at(time) }
-}
-
-// No skip that's waiting has a beat before its own.
-spec fn Timeline.skips_are_prompt(self, first_changeable: Int) -> Bool {
-  every slot in @slots {
-    every time in max(first_changeable, slot.start)..slot.end {
-      not (slot.is_cut and slot.track.is_beat(slot.position(time)))
-    }
-  }
-}
-
-// The tracks that have been skipped come before those that still can be.
-spec fn Timeline.skips_are_in_order(self, first_changeable: Int) -> Bool {
-  every j in 0..@slots.size {
-    every i in 0..j {
-      if @slots[j].is_cut { @slots[i].is_cut or @slots[i].end <= first_changeable }
-    }
-  }
-}

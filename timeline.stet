@@ -1,5 +1,6 @@
 // Which part of which track belongs at each time. It records where the buffered sound came from
-// and plans what follows, so rendering can start again from any frame.
+// and plans what follows, so rendering can start again from any frame. The terms that the claims
+// use are in definitions/.
 import ./sound { Blend, Frame, Steps, blend_of_one, blended, fits, max_fade, silence, time_after }
 import ./track { Track }
 

@@ -94,21 +94,37 @@ pub spec fn Timeline.lacks_track(self, number: Int, start: Int, before: Timeline
 
 // --- Letting go of old tracks ---
 
-// Whether nothing has changed that matters from a time on.
+// Whether tracks have at most been let go of, and nobody could tell from a time on.
 pub spec fn Timeline.is_same_from(self, from: Int, before: Timeline) -> Bool {
-  @has_settings_of(before)
-    and @last_mix == before.last_mix
-    and @next_number == before.next_number
+  @differs_only_in_slots(before)
+    and @has_lost_only_past_turns(from, before)
+    and @sounds_the_same_from(from, before)
+    and @meets_commands_the_same_from(from, before)
+}
+
+spec fn Timeline.differs_only_in_slots(self, before: Timeline) -> Bool {
+  @has_settings_of(before) and @last_mix == before.last_mix and @next_number == before.next_number
+}
+
+// Whether it has gained no track, and has kept each one whose turn ends after a time.
+spec fn Timeline.has_lost_only_past_turns(self, from: Int, before: Timeline) -> Bool {
+  (every number: Int { before.holds(number) or not @holds(number) })
     and (every rate: Int {
       if before.is_all_at(rate) { @is_all_at(rate) }
     })
-    and max(@end(), from) == max(before.end(), from)
-    and (every number: Int { before.holds(number) or not @holds(number) })
-    and (every number: Int {
+    and every number: Int {
       @has_turn_after(number, from) == before.has_turn_after(number, from)
-    })
-    and (every time: Int { time < from or @is_same_at(time, before) })
-    and (every time: Int { @keeps_the_break_at(time, before) })
+    }
+}
+
+spec fn Timeline.sounds_the_same_from(self, from: Int, before: Timeline) -> Bool {
+  (every time: Int { time < from or @is_same_at(time, before) })
+    and every time: Int { @keeps_the_break_at(time, before) }
+}
+
+// Whether a later command would queue a track in the same place, or skip the same track.
+spec fn Timeline.meets_commands_the_same_from(self, from: Int, before: Timeline) -> Bool {
+  max(@end(), from) == max(before.end(), from)
     and (every time: Int {
       if time >= from and before.is_ready(time) { @is_ready(time) }
     })

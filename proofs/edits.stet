@@ -146,9 +146,7 @@ proof fn cut_stays_ready(
 
 spec fn Timeline.lacks_run(self, before: Timeline, first: Int, last: Int) -> Bool {
   0 <= first <= last <= before.slots.size
-    and @has_settings_of(before)
-    and @last_mix == before.last_mix
-    and @next_number == before.next_number
+    and @differs_only_in_slots(before)
     and @slots.size == before.slots.size - (last - first)
     and (every i in 0..first { identical(@slots[i], before.slots[i]) })
     and (every i in first..@slots.size { identical(@slots[i], before.slots[i + (last - first)]) })

@@ -26,8 +26,7 @@ None.
 
 ## Other rules
 Skips:
-- A track's start and end count as beats, so one that can still be kept from starting is dropped
-  whole, and is never heard. A track with no beats, such as an announcement, is cut at once.
+- A skipped track that can still be kept from starting is dropped whole, and is never heard.
 - A skip ends the track that's due at the first frame that can be changed, even if the audible one
   ends inside the margin. If that track has been skipped already, it ends the next that hasn't, so
   two presses skip two tracks. It never spends a press on a removed track.

@@ -194,6 +194,7 @@ Check a change with `stet prove --thorough`, and then `stet test --thorough --sc
 | render.stet, ring.stet | The first writes that plan into the second, which guards the margin. |
 | track.stet, sound.stet | They have a track's beats, and the arithmetic on samples. |
 | claims/ | These rules belong to no one call, since they're about any player or about several calls. |
+| proved.stet | Stet looks for this name. It only imports the rules about several calls, so that an importer can prove them too. |
 | definitions/ | These are the terms that the player's and the timeline's claims are written in. |
 | proofs/ | These lemmas help the prover, and promise nothing to a user. |
 | tests/ | These tests use the player as an importer does, with a file for each subject. |

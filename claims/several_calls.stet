@@ -1,5 +1,4 @@
-// Rules about several calls, which are proved by making those calls. Nothing runs or imports this
-// file, but `stet prove` and a release both prove it.
+// Rules about several calls, which are proved by making those calls. Nothing runs this file.
 import ../rewind { Frame, Player, Report, Track, Volume }
 
 // Two presses, with nothing played between them, land on the same beat. From there the class hears
